@@ -1,0 +1,14 @@
+# Notes
+
+## Open questions about the spec
+- **When do the disks "fill in" an edge or a triangle?** The package uses the standard alpha complex, in which each disk is cut back to the ground that is nearest its own point. An edge or a triangle is in once the cut disks of its corners meet. So an obtuse triangle waits for its circumradius, though whole disks cover it sooner. The islands and holes are as many as those of the whole disks.
+- **Is a stray point an island?** Yes, since islands minus holes couldn't otherwise equal vertices minus edges plus triangles. So a wanted number of islands includes the strays.
+
+## Rules that must always hold
+1. A larger radius never removes an edge or a triangle.
+2. A larger radius never increases the number of islands.
+3. Islands minus holes equals vertices minus edges plus triangles.
+4. Features that tie in radius appear together, and those that differ, however slightly, don't.
+5. The order of the points never changes an answer.
+6. Each edge and triangle appears at exactly the radius where the disks first fill it in.
+7. The outlines, the counts and the births and deaths agree at every radius.
