@@ -1,0 +1,102 @@
+// An exact radius. A circle through integer points seldom has a rational radius, but its square is
+// always a fraction, so that is what's kept.
+
+import big { Integer }
+
+// The fraction isn't reduced, since that costs far more than making or comparing it.
+pub type Radius { numerator: Integer, denominator: Integer }
+  claim @numerator.value() >= 0 and @denominator.value() > 0
+
+// A radius can't be negative, infinite or NaN.
+pub data InvalidRadius {}
+
+pub InvalidRadius is Shown {
+  fn text(self) -> Text { "a radius must be a finite number that isn't negative" }
+}
+
+Radius is Equal {
+  fn equals(self, other: Self) -> Bool { @compare(other) == 0 }
+}
+
+pub Radius is Shown {
+  fn text(self) -> Text { "{@to_float()}" }
+}
+
+pub fn Radius.zero() -> Radius { root_of(Integer.from_int(0), Integer.from_int(1)) }
+
+pub fn Radius.from_int(length: Int) -> Radius fails InvalidRadius {
+  if length < 0 { fail InvalidRadius {} }
+  root_of(Integer.from_i128(i128(length) * length), Integer.from_int(1))
+}
+
+// Takes the float's exact value.
+pub fn Radius.from_float(length: F64) -> Radius fails InvalidRadius {
+  if not length.is_finite() or length < 0.0 { fail InvalidRadius {} }
+  exactly(length)
+}
+
+// The radius whose square is numerator / denominator, so `from_square(1, 2)` is half the diagonal
+// of a unit square.
+pub fn Radius.from_square(numerator: Int, denominator: Int = 1) -> Radius fails InvalidRadius {
+  if numerator < 0 or denominator <= 0 { fail InvalidRadius {} }
+  root_of(Integer.from_int(numerator), Integer.from_int(denominator))
+}
+
+// The square root of numerator / denominator.
+pub fn root_of(take numerator: Integer, take denominator: Integer) -> Radius {
+  require numerator.sign() >= 0, denominator.sign() > 0
+
+  Radius { numerator, denominator }
+}
+
+// Returns -1, 0 or 1, as this radius is less than, equal to or greater than the other.
+pub fn Radius.compare(self, other: Radius) -> Int {
+  claim (result <= 0) == @is_at_most(other)
+  claim (result >= 0) == other.is_at_most(self)
+
+  @numerator.mul(other.denominator).compare(other.numerator.mul(@denominator))
+}
+
+// The radius squared, as a numerator and a denominator in lowest terms.
+pub fn Radius.square(self) -> (Integer, Integer) {
+  common = @numerator.magnitude.gcd(@denominator.magnitude).to_integer()
+  (divided(@numerator, common), divided(@denominator, common))
+}
+
+// The least float that isn't below the radius. It's rounded up so that an edge is still there when
+// its radius has been printed and typed back in.
+pub fn Radius.to_float(self) -> F64 {
+  // The square may be beyond a float's range, so it's scaled to near 1 by an even power of two.
+  scale = (@numerator.magnitude.bit_length() - @denominator.magnitude.bit_length()) / 2
+  scaled = @times_power_of_two(-scale)
+  square = scaled.numerator.divide_to_float(scaled.denominator) else panic("the square is under 4")
+
+  // This can't start too high, since the root of a float's rounded square is that float.
+  var length = square.sqrt().ldexp(scale)
+  while exactly(length).compare(self) < 0 { length = length.nextafter(F64.infinity()) }
+  length
+}
+
+fn exactly(length: F64) -> Radius {
+  (fraction, exponent) = length.frexp()
+  digits = fraction.ldexp(53).to_int() else panic("a finite float has 53 binary digits")
+  whole = root_of(Integer.from_i128(i128(digits) * digits), Integer.from_int(1))
+  whole.times_power_of_two(exponent - 53)
+}
+
+fn Radius.times_power_of_two(self, exponent: Int) -> Radius {
+  root_of(@numerator.shl(max(2 * exponent, 0)), @denominator.shl(max(-2 * exponent, 0)))
+}
+
+fn divided(number: Integer, factor: Integer) -> Integer {
+  division = number.div_rem_floor(factor) else panic("a denominator's factor isn't zero")
+  division.quotient
+}
+
+pub spec fn Radius.is_at_most(self, other: Radius) -> Bool {
+  @numerator.value() * other.denominator.value() <= other.numerator.value() * @denominator.value()
+}
+
+pub proof fn order_is_transitive(a: Radius, b: Radius, c: Radius) {
+  claim if a.is_at_most(b) and b.is_at_most(c) { a.is_at_most(c) }
+}

@@ -1,0 +1,41 @@
+test "a radius is the same however it was written" {
+  expect Radius.from_int(3) == Radius.from_square(18, 2)
+  expect Radius.from_float(2.5) == Radius.from_square(25, 4)
+  expect Radius.from_float(-0.0) == Radius.zero()
+  expect "{Radius.from_float(2.5).square()}" == "(25, 4)"
+  expect "{Radius.from_float(0.0).square()}" == "(0, 1)"
+}
+
+test "radii that no float tells apart are still in order" {
+  (smaller, larger) = (Radius.from_int(Int.max_value() - 1), Radius.from_int(Int.max_value()))
+  expect smaller.to_float() == larger.to_float()
+  expect smaller.compare(larger) == -1 and larger.compare(smaller) == 1 and smaller != larger
+}
+
+test "what isn't a length is refused" {
+  expect Radius.from_int(-1) fails InvalidRadius {}
+  expect Radius.from_float(each(-5e-324, F64.nan(), F64.infinity())) fails InvalidRadius {}
+  expect Radius.from_square(-1) fails InvalidRadius {}
+  expect Radius.from_square(1, each(0, -1)) fails InvalidRadius {}
+}
+
+test "a float comes back unchanged" (length: F64) {
+  if length.is_finite() {
+    expect Radius.from_float(length.abs()).to_float() == length.abs()
+  }
+}
+
+test "the extreme floats come back unchanged" {
+  length = each(0.0, 5e-324, F64.smallest_normal(), 0.1, F64.max_value())
+  expect Radius.from_float(length).to_float() == length
+}
+
+test "a radius rounds up to the very next float" (numerator: Size, denominator: Size) {
+  radius = Radius.from_square(numerator + 1, denominator + 1)
+  length = radius.to_float()
+  expect Radius.from_float(length).compare(radius) >= 0
+  expect Radius.from_float(length.nextafter(0.0)).compare(radius) < 0
+}
+
+// The nearest float to this root is 1.7320508075688772, which is below it.
+expect "{Radius.from_square(3)}" == "1.7320508075688774"
