@@ -1,0 +1,158 @@
+// The Delaunay triangulation, by Guibas and Stolfi's divide and conquer, which takes O(n log n)
+// time on any input. The cuts alternate between x and y, as in Dwyer's version, since square pieces
+// make far fewer doomed edges than thin strips do.
+
+import ./geometry { Point, is_in_circle, turns_left }
+import ./mesh { HalfEdge, Mesh, Vertex, twin }
+
+// The points have to be sorted, with no repeats. If they're all on one line, the result is a path.
+pub fn triangulate(take points: List<Point>) -> Mesh {
+  require every i in 1..points.size { points[i - 1] < points[i] }
+
+  var by_x = List.filled_by(points.size, vertex => Vertex(vertex))
+  var by_y = by_x.reversed()
+  by_y.sort_by_int(vertex => points[vertex].y)
+
+  var built = Mesh.new(points)
+  if by_x.size >= 2 { _ = add_piece(edit built, edit by_x, edit by_y, :x) }
+  built
+}
+
+type Axis = x | y
+
+// The order along y is the order along x after a quarter turn, so one merge serves both.
+fn Axis.precedes(self, a: Point, b: Point) -> Bool {
+  match self {
+    :x => a < b
+    :y => (a.y, b.x) < (b.y, a.x)
+  }
+}
+
+// Triangulates two or more vertices, which are given in order along the axis and again in order
+// along the other one. Returns a half-edge of their hull, with the outside on its left.
+fn add_piece(edit mesh: Mesh, edit along: [Vertex], edit across: [Vertex], axis: Axis) -> HalfEdge {
+  if along is [a, b] { return mesh.add_edge(a, b) }
+  if along is [a, b, c] { return add_three(edit mesh, a, b, c) }
+
+  middle = along.size / 2
+  pivot = mesh.points[along[middle]]
+  move_to_front(edit across, vertex => axis.precedes(mesh.points[vertex], pivot))
+
+  other: Axis = if axis is :x { :y } else { :x }
+  left = add_piece(edit mesh, edit across[..middle], edit along[..middle], other)
+  right = add_piece(edit mesh, edit across[middle..], edit along[middle..], other)
+  tangent = add_lower_tangent(edit mesh, left, right, axis)
+  stitch(edit mesh, tangent)
+  tangent
+}
+
+// If the three are on a line, b is the middle one.
+fn add_three(edit mesh: Mesh, a: Vertex, b: Vertex, c: Vertex) -> HalfEdge {
+  first = mesh.add_edge(a, b)
+  second = mesh.extend(first, c)
+  for side in [first, twin(first)] {
+    if is_left_of(mesh, side, mesh.points[c]) {
+      _ = mesh.connect(second, first)
+      return twin(side)
+    }
+  }
+
+  first
+}
+
+// Keeps the order of the vertices that are moved, and of the rest.
+fn move_to_front(edit vertices: [Vertex], should_move: fn(Vertex) -> Bool) {
+  var rest = List<Vertex>(), moved = 0
+  for at in 0..vertices.size {
+    vertex = vertices[at]
+    if should_move(vertex) {
+      vertices[moved] = vertex
+      moved += 1
+    } else {
+      rest.push(vertex)
+    }
+  }
+
+  vertices[moved..].copy_from(rest)
+}
+
+// Joins two hulls by the edge that passes below both, and returns it, from right to left.
+fn add_lower_tangent(
+  edit mesh: Mesh,
+  left_hull: HalfEdge,
+  right_hull: HalfEdge,
+  axis: Axis,
+) -> HalfEdge {
+  // These start where the hulls face each other, and both point down their hull.
+  var left = hull_extreme(mesh, left_hull, (a, b) => axis.precedes(b, a))
+  var right = mesh.counterclockwise(hull_extreme(mesh, right_hull, (a, b) => axis.precedes(a, b)))
+  loop {
+    if is_left_of(mesh, left, mesh.start(right)) {
+      left = mesh.next(left)
+    } else if is_left_of(mesh, twin(right), mesh.start(left)) {
+      right = mesh.counterclockwise(twin(right))
+    } else {
+      return mesh.connect(twin(right), left)
+    }
+  }
+}
+
+// The half-edge of a hull whose start is beyond all the others.
+fn hull_extreme(mesh: Mesh, hull: HalfEdge, is_beyond: fn(Point, Point) -> Bool) -> HalfEdge {
+  var best = hull, half = mesh.next(hull)
+  while half != hull {
+    if is_beyond(mesh.start(half), mesh.start(best)) { best = half }
+    half = mesh.next(half)
+  }
+
+  best
+}
+
+// Fills the gap between two pieces with triangles, working up from their lower tangent.
+fn stitch(edit mesh: Mesh, tangent: HalfEdge) {
+  var base = tangent
+  loop {
+    left = candidate(edit mesh, base, :left)
+    right = candidate(edit mesh, base, :right)
+    if right is some(side) and not spoils(mesh, base, side, left) {
+      base = mesh.connect(side, twin(base))
+    } else if left is some(side) {
+      base = mesh.connect(twin(base), twin(side))
+    } else {
+      return
+    }
+  }
+}
+
+type End = left | right
+
+// The edge that rises from one end of the base and could be a side of the next triangle. Edges in
+// front of it, which the other piece has spoiled, are removed.
+fn candidate(edit mesh: Mesh, base: HalfEdge, end: End) -> HalfEdge? {
+  var side = swing_up(mesh, if end is :left { twin(base) } else { base }, end)
+  while is_left_of(mesh, twin(base), mesh.end(side)) {
+    following = swing_up(mesh, side, end)
+    if not spoils(mesh, base, side, following) { return side }
+    mesh.remove(side)
+    side = following
+  }
+
+  none
+}
+
+fn swing_up(mesh: Mesh, half: HalfEdge, end: End) -> HalfEdge {
+  match end {
+    :left => mesh.counterclockwise(half)
+    :right => mesh.clockwise(half)
+  }
+}
+
+// Whether a rival ends inside the circle of the triangle that a base and a side would make.
+fn spoils(mesh: Mesh, base: HalfEdge, side: HalfEdge, rival: HalfEdge?) -> Bool {
+  rival is some(half)
+    and is_in_circle(mesh.end(half), mesh.end(base), mesh.start(base), mesh.end(side))
+}
+
+fn is_left_of(mesh: Mesh, half: HalfEdge, point: Point) -> Bool {
+  turns_left(mesh.start(half), mesh.end(half), point)
+}

@@ -1,0 +1,51 @@
+// Point sets for the tests to share.
+
+import random
+import /src/geometry { Point }
+
+pub type Layout = crowded | scattered | wide | magnified | nudged | extreme | line | rings
+
+// A seeded set of up to `size` points, with repeats and in no order.
+pub fn cloud(layout: Layout, size: Size, seed: Int) -> List<Point> {
+  var rng = random.new(seed), points = List<Point>()
+  (run, rise) = (rng.below(4), rng.below(7) - 3)
+  for _ in 0..size {
+    (column, row) = (rng.below(7) - 3, rng.below(7) - 3)
+    points.push(match layout {
+      // Many of these share a line or a circle, and many radii tie.
+      :crowded => at(column, row)
+      :scattered => at(rng.below(1000), rng.below(1000))
+      // Some of these are near enough for machine integers, and some aren't.
+      :wide => at(rng.below(1 << 32), rng.below(1 << 32))
+      // Radii tie, but their floats may not.
+      :magnified => at(column * 123_456_789, row * 123_456_789)
+      // Radii differ, but their floats may not.
+      :nudged => at(column * (1 << 60) + rng.below(2), row * (1 << 60) + rng.below(2))
+      :extreme => at(extremes[column + 3], extremes[row + 3])
+      :line => at((column * 7 + row) * run, (column * 7 + row) * rise)
+      :rings => two_rings[rng.below(two_rings.size)]
+    })
+  }
+
+  points
+}
+
+pub fn at(x: Int, y: Int) -> Point { Point { x, y } }
+
+// Every point whose coordinates are both from low to high.
+pub fn grid(low: Int, high: Int) -> List<Point> {
+  side = high - low + 1
+  List.filled_by(side * side, i => at(low + i / side, low + i % side))
+}
+
+const extremes = [
+  Int.min_value(),
+  Int.min_value() + 1,
+  -1,
+  0,
+  1,
+  Int.max_value() - 1,
+  Int.max_value(),
+]
+
+const two_rings: List<Point> = grid(-18, 18).filter(p => p.x * p.x + p.y * p.y is 25 | 325)
