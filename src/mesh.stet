@@ -41,6 +41,20 @@ pub fn Mesh.clockwise(self, half: HalfEdge) -> HalfEdge { @links[half].clockwise
 // The half-edge that follows this one around its face.
 pub fn Mesh.next(self, half: HalfEdge) -> HalfEdge { @clockwise(twin(half)) }
 
+// A half-edge and the two that follow it, which are all of its face if that's a triangle.
+pub fn Mesh.sides(self, half: HalfEdge) -> [HalfEdge; 3] { [half, @next(half), @next(@next(half))] }
+
+// Where those three start.
+pub fn Mesh.corners(self, half: HalfEdge) -> [Point; 3] {
+  [@start(half), @end(half), @end(@next(half))]
+}
+
+// An edge's two points, with the lesser first.
+pub fn Mesh.ends(self, edge: Size) -> [Point; 2] {
+  (a, b) = (@start(half_of(edge)), @end(half_of(edge)))
+  if a < b { [a, b] } else { [b, a] }
+}
+
 // Adds an edge between two vertices that have none yet.
 pub fn Mesh.add_edge(edit self, from: Vertex, to: Vertex) -> HalfEdge {
   if @vacant.pop() is some(reused) {

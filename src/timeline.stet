@@ -1,0 +1,21 @@
+// Things that arrive as the radius grows, and then stay.
+
+// The shape only changes at certain radii. Stage 0 is the bare points, and stage n starts at the
+// nth of those radii, so things that tie in radius have the same stage.
+pub type Stage = Size
+
+// The id is the number of an edge or a triangle.
+pub data Arrival { stage: Stage, id: Size }
+
+pub type Timeline { pub readonly arrivals: List<Arrival> }
+  claim every j in 0..@arrivals.size {
+    every i in 0..j { @arrivals[i].stage <= @arrivals[j].stage }
+  }
+
+pub fn Timeline.new() -> Timeline { Timeline { arrivals: [] } }
+
+pub fn Timeline.push(edit self, arrival: Arrival) {
+  require @arrivals.is_empty() or @arrivals[@arrivals.size - 1].stage <= arrival.stage
+
+  @arrivals.push(arrival)
+}
