@@ -11,6 +11,7 @@ pub module
 import ./src/filtration { Filtration }
 import ./src/geometry
 import ./src/radius as radii
+import ./src/timeline { Arrival }
 
 pub type Point = geometry.Point
 pub type Radius = radii.Radius
@@ -40,21 +41,33 @@ fn in_order(points: [Point]) -> List<Point> {
 pub fn AlphaShapes.points(self) -> [Point] { @filtration.mesh.points }
 
 // Every edge of the triangulation, in order of radius.
-pub fn AlphaShapes.edges(self) -> List<Edge> {
-  @filtration.edges.arrivals.map(edge => {
-    Edge { ends: @filtration.mesh.ends(edge.id), radius: @filtration.radius(edge.stage) }
-  })
-}
+pub fn AlphaShapes.edges(self) -> List<Edge> { @filtration.edges.arrivals.map(each => @edge(each)) }
 
 // Every triangle of the triangulation, in order of radius.
 pub fn AlphaShapes.triangles(self) -> List<Triangle> {
-  @filtration.triangles.arrivals.map(triangle => {
-    corners = @filtration.mesh.corners(triangle.id)
-    Triangle { corners, radius: @filtration.radius(triangle.stage) }
-  })
+  @filtration.triangles.arrivals.map(each => @triangle(each))
 }
 
 // Zero, and then each radius at which the shape changes, in increasing order.
 pub fn AlphaShapes.radii(self) -> List<Radius> {
   List.filled_by(@filtration.last_stage() + 1, stage => @filtration.radius(stage))
+}
+
+// The edges that are filled in at a radius, which are the first of `edges()`.
+pub fn AlphaShapes.edges_at(self, radius: Radius) -> List<Edge> {
+  @filtration.edges.arrived_by(@filtration.stage_at(radius)).map(each => @edge(each))
+}
+
+// The triangles that are filled in at a radius, which are the first of `triangles()`.
+pub fn AlphaShapes.triangles_at(self, radius: Radius) -> List<Triangle> {
+  @filtration.triangles.arrived_by(@filtration.stage_at(radius)).map(each => @triangle(each))
+}
+
+fn AlphaShapes.edge(self, arrival: Arrival) -> Edge {
+  Edge { ends: @filtration.mesh.ends(arrival.id), radius: @filtration.radius(arrival.stage) }
+}
+
+fn AlphaShapes.triangle(self, arrival: Arrival) -> Triangle {
+  corners = @filtration.mesh.corners(arrival.id)
+  Triangle { corners, radius: @filtration.radius(arrival.stage) }
 }

@@ -39,6 +39,8 @@ fn add_piece(edit mesh: Mesh, edit along: [Vertex], edit across: [Vertex], axis:
   move_to_front(edit across, vertex => axis.precedes(mesh.points[vertex], pivot))
 
   other: Axis = if axis is :x { :y } else { :x }
+
+  // allow(may-not-terminate): each call has half of the vertices, so it's at most 56 deep.
   left = add_piece(edit mesh, edit across[..middle], edit along[..middle], other)
   right = add_piece(edit mesh, edit across[middle..], edit along[middle..], other)
   tangent = add_lower_tangent(edit mesh, left, right, axis)

@@ -47,6 +47,11 @@ pub fn Filtration.radius(self, stage: Stage) -> Radius {
   if stage == 0 { Radius.zero() } else { @witnesses[stage - 1].circle(@mesh).radius() }
 }
 
+// The stage that a radius falls in.
+pub fn Filtration.stage_at(self, radius: Radius) -> Stage {
+  @witnesses.partition_point(cell => cell.circle(@mesh).radius().compare(radius) <= 0)
+}
+
 // These are the cells that are filled in at the radius of their own circle, when the disks of their
 // corners meet at its center. Every Delaunay triangle is one.
 fn cells_with_empty_circles(mesh: Mesh) -> List<Cell> {

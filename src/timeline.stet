@@ -19,3 +19,13 @@ pub fn Timeline.push(edit self, arrival: Arrival) {
 
   @arrivals.push(arrival)
 }
+
+// How many have arrived by a stage.
+pub fn Timeline.count_by(self, stage: Stage) -> Size {
+  claim result <= @arrivals.size
+  claim every i, arrival in @arrivals { (i < result) == (arrival.stage <= stage) }
+
+  @arrivals.partition_point(arrival => arrival.stage <= stage)
+}
+
+pub fn Timeline.arrived_by(self, stage: Stage) -> [Arrival] { @arrivals[..@count_by(stage)] }

@@ -1,7 +1,7 @@
 // Point sets for the tests to share.
 
+import alphashapes { AlphaShapes, Point, Radius }
 import random
-import /src/geometry { Point }
 
 pub type Layout = crowded | scattered | wide | magnified | nudged | extreme | line | rings
 
@@ -36,6 +36,14 @@ pub fn at(x: Int, y: Int) -> Point { Point { x, y } }
 pub fn grid(low: Int, high: Int) -> List<Point> {
   side = high - low + 1
   List.filled_by(side * side, i => at(low + i / side, low + i % side))
+}
+
+// Each radius at which the shape changes, the float just below each, and one beyond them all.
+pub fn telling_radii(shapes: AlphaShapes) -> List<Radius> {
+  radii = shapes.radii()
+  radii
+    + radii.map(radius => Radius.from_float(radius.to_float().nextafter(0.0)))
+    + [Radius.from_float(F64.max_value())]
 }
 
 const extremes = [

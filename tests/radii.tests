@@ -1,7 +1,7 @@
 // The radius that each edge and triangle is given.
 
 import alphashapes { AlphaShapes, Edge, Radius, Triangle }
-import ./clouds { Layout, at, cloud, grid }
+import ./clouds { Layout, at, cloud, grid, telling_radii }
 import ./model { squared }
 
 test "an acute triangle fills in after its sides" {
@@ -58,4 +58,21 @@ test "two points with a border between them have one edge" (layout: Layout, seed
 test "the radii strictly increase, so a tie is never split" (layout: Layout, seed: Int) {
   radii = AlphaShapes(cloud(layout, seed.floor_mod(40), seed)).radii().map(squared)
   for i in 1..radii.size { expect radii[i - 1].is_below(radii[i]) }
+}
+
+test "everything that ties appears at that very radius" {
+  shapes = AlphaShapes(grid(1, 3))
+  expect shapes.edges_at(Radius.from_float(0.5.nextafter(0.0))) == []
+  expect shapes.edges_at(Radius.from_float(0.5)).size == 12
+  expect shapes.triangles_at(Radius.from_square((1 << 61) - 1, 1 << 62)) == []
+  expect shapes.triangles_at(Radius.from_square(1, 2)).size == 8
+}
+
+test "a radius has just the edges and triangles that it has reached" (layout: Layout, seed: Int) {
+  shapes = AlphaShapes(cloud(layout, seed.floor_mod(10), seed))
+  (edges, triangles) = (shapes.edges(), shapes.triangles())
+  for radius in telling_radii(shapes) {
+    expect shapes.edges_at(radius) == edges.filter(edge => edge.radius.compare(radius) <= 0)
+    expect shapes.triangles_at(radius) == triangles.filter(each => each.radius.compare(radius) <= 0)
+  }
 }
