@@ -10,8 +10,9 @@ pub module
 
 import ./src/filtration { Filtration }
 import ./src/geometry
+import ./src/islands { EdgeRoles }
 import ./src/radius as radii
-import ./src/timeline { Arrival }
+import ./src/timeline { Arrival, Stage }
 
 pub type Point = geometry.Point
 pub type Radius = radii.Radius
@@ -23,11 +24,19 @@ pub data Edge { ends: [Point; 2], radius: Radius }
 // So is a triangle. Its corners run counterclockwise from the least.
 pub data Triangle { corners: [Point; 3], radius: Radius }
 
-pub type AlphaShapes { filtration: Filtration }
+// How many of each there are at one radius. A stray point counts as an island.
+pub data Counts { vertices: Int, edges: Int, triangles: Int, islands: Int, holes: Int }
+
+// The radii from `from` up to but not including `until`. With no `until`, they go on forever.
+pub data RadiusRange { from: Radius, until: Radius? }
+
+pub type AlphaShapes { filtration: Filtration, roles: EdgeRoles }
 
 // Takes any points in any order, and counts a repeated one once. It takes O(n log n) time.
 pub fn AlphaShapes.new(points: [Point]) -> AlphaShapes {
-  AlphaShapes { filtration: Filtration.new(in_order(points)) }
+  filtration = Filtration.new(in_order(points))
+  roles = EdgeRoles.new(filtration.mesh, filtration.edges)
+  AlphaShapes { filtration, roles }
 }
 
 // Nothing after this sees the order that the points came in.
@@ -61,6 +70,42 @@ pub fn AlphaShapes.edges_at(self, radius: Radius) -> List<Edge> {
 // The triangles that are filled in at a radius, which are the first of `triangles()`.
 pub fn AlphaShapes.triangles_at(self, radius: Radius) -> List<Triangle> {
   @filtration.triangles.arrived_by(@filtration.stage_at(radius)).map(each => @triangle(each))
+}
+
+// This takes O(log n) time, so it suits a sweep over many radii.
+pub fn AlphaShapes.counts_at(self, radius: Radius) -> Counts {
+  stage = @filtration.stage_at(radius)
+  vertices = @points().size
+  triangles = @filtration.triangles.count_by(stage)
+  Counts {
+    vertices,
+    edges: @filtration.edges.count_by(stage),
+    triangles,
+    islands: vertices - @roles.bridges.count_by(stage),
+    holes: @roles.loops.count_by(stage) - triangles,
+  }
+}
+
+// The least radius that gives at most this many islands, or none if no radius does.
+pub fn AlphaShapes.radius_for_at_most(self, islands: Int) -> Radius? {
+  @filtration.radius(try @first_stage_with_at_most(islands))
+}
+
+// The radii that give exactly this many islands, or none if no radius does. Joins that tie happen
+// together, so the four corners of a square never make two or three.
+pub fn AlphaShapes.radii_for_exactly(self, islands: Int) -> RadiusRange? {
+  if islands > @points().size { return none }
+  from = try @first_stage_with_at_most(islands)
+  until = @first_stage_with_at_most(islands - 1)
+  if until == from { return none }
+  RadiusRange {
+    from: @filtration.radius(from),
+    until: until.map(stage => @filtration.radius(stage)),
+  }
+}
+
+fn AlphaShapes.first_stage_with_at_most(self, islands: Int) -> Stage? {
+  if islands < 0 { none } else { @roles.bridges.first_stage_with(@points().size - islands) }
 }
 
 fn AlphaShapes.edge(self, arrival: Arrival) -> Edge {

@@ -49,6 +49,10 @@ pub fn Mesh.corners(self, half: HalfEdge) -> [Point; 3] {
   [@start(half), @end(half), @end(@next(half))]
 }
 
+pub fn Mesh.vertices(self, edge: Size) -> (Vertex, Vertex) {
+  (@origin(half_of(edge)), @origin(twin(half_of(edge))))
+}
+
 // An edge's two points, with the lesser first.
 pub fn Mesh.ends(self, edge: Size) -> [Point; 2] {
   (a, b) = (@start(half_of(edge)), @end(half_of(edge)))

@@ -29,3 +29,12 @@ pub fn Timeline.count_by(self, stage: Stage) -> Size {
 }
 
 pub fn Timeline.arrived_by(self, stage: Stage) -> [Arrival] { @arrivals[..@count_by(stage)] }
+
+// The first stage by which this many have arrived, if they ever do.
+pub fn Timeline.first_stage_with(self, count: Int) -> Stage? {
+  claim every stage: Stage {
+    (@count_by(stage) >= count) == (result is some(first) and first <= stage)
+  }
+
+  if count <= 0 { 0 } else { @arrivals.get(count - 1)?.stage }
+}

@@ -62,6 +62,73 @@ pub fn triangle_filled(points: [Point], a: Point, b: Point, c: Point) -> Fractio
   if cross(a, b, c).negative or shared.high != place { none } else { reach(a, b, place) }
 }
 
+// The islands and holes of whole disks, found from which pairs and triples of them overlap (the
+// Čech complex), by the textbook reduction of its boundary matrix.
+pub data Barcode { joins: List<Fraction>, holes: List<(Fraction, Fraction)> }
+
+// Two or three disks, whose boundary has a bit for each of their points or pairs.
+type Overlap { from: Fraction, boundary: Int }
+
+// The points have to be distinct, and few enough for their pairs to fit in an Int.
+pub fn barcode(points: [Point]) -> Barcode {
+  require points.size <= 11
+
+  var pairs = List<Overlap>(), triples = List<Overlap>()
+  for j in 0..points.size {
+    for i in 0..j {
+      pairs.push(Overlap { from: reach(points[i], points[j], zero), boundary: bits([i, j]) })
+    }
+  }
+
+  pairs.sort_with((a, b) => a.from.is_below(b.from))
+  for k in 0..points.size {
+    for j in 0..k {
+      for i in 0..j {
+        boundary = bits([position(pairs, i, j), position(pairs, i, k), position(pairs, j, k)])
+        triples.push(Overlap { from: all_overlap(points[i], points[j], points[k]), boundary })
+      }
+    }
+  }
+
+  triples.sort_with((a, b) => a.from.is_below(b.from))
+  holes = deaths(triples).map(((pair, death)) => (pairs[pair].from, death))
+  Barcode {
+    joins: deaths(pairs).map(((_, death)) => death),
+    holes: holes.filter(((birth, death)) => birth != death),
+  }
+}
+
+// Each point or pair whose feature an overlap ends, and when.
+fn deaths(overlaps: [Overlap]) -> List<(Int, Fraction)> {
+  var reduced = Map<Int, Int>(), found = List<(Int, Fraction)>()
+  for overlap in overlaps {
+    var column = overlap.boundary
+    while reduced.get(highest_bit(column)) is some(earlier) { column ^= earlier }
+    if column != 0 {
+      reduced[highest_bit(column)] = column
+      found.push((highest_bit(column), overlap.from))
+    }
+  }
+
+  found
+}
+
+fn position(pairs: [Overlap], i: Int, j: Int) -> Int {
+  pairs.find_where(pair => pair.boundary == bits([i, j])) else panic("every pair is listed")
+}
+
+fn bits(positions: [Int]) -> Int { positions.sum(at => 1 << at) }
+fn highest_bit(column: Int) -> Int { u64(column).bit_width() - 1 }
+
+// Three disks first overlap at the radius of the smallest circle around their points.
+fn all_overlap(a: Point, b: Point, c: Point) -> Fraction {
+  for (p, q, corner) in [(a, b, c), (b, c, a), (c, a, b)] {
+    if dot(corner, p, q).negative { return reach(p, q, zero) }
+  }
+
+  reach(a, b, place_as_near(a, b, c) else panic("points on a line have a straight angle"))
+}
+
 // The place on the bisector of a and b that's just as near to c.
 fn place_as_near(a: Point, b: Point, c: Point) -> Fraction? {
   side = cross(a, b, c)

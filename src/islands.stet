@@ -1,0 +1,19 @@
+// How the edges, as they arrive, join the points into islands.
+
+import graph { UnionFind }
+import ./mesh { Mesh }
+import ./timeline { Stage, Timeline }
+
+// Every edge does one of two things. A bridge joins two islands. A loop has both ends on one
+// island, and so opens a hole, which lasts until a triangle closes it.
+pub data EdgeRoles { bridges: Timeline, loops: Timeline }
+
+pub fn EdgeRoles.new(mesh: Mesh, edges: Timeline) -> EdgeRoles {
+  var islands = UnionFind.new(), bridges = Timeline.new(), loops = Timeline.new()
+  for edge in edges.arrivals {
+    (a, b) = mesh.vertices(edge.id)
+    if islands.union(a, b) { bridges.push(edge) } else { loops.push(edge) }
+  }
+
+  EdgeRoles { bridges, loops }
+}
