@@ -11,12 +11,18 @@ pub module
 import ./src/filtration { Filtration }
 import ./src/geometry
 import ./src/islands { EdgeRoles }
+import ./src/lifetimes
 import ./src/radius as radii
 import ./src/timeline { Arrival, Stage }
 
 pub type Point = geometry.Point
 pub type Radius = radii.Radius
 pub type InvalidRadius = radii.InvalidRadius
+
+pub type Lifetime = lifetimes.Lifetime
+pub type Feature = lifetimes.Feature
+pub type IslandFeature = lifetimes.IslandFeature
+pub type HoleFeature = lifetimes.HoleFeature
 
 // An edge is in the shapes of its own radius and of all larger ones. The lesser end is first.
 pub data Edge { ends: [Point; 2], radius: Radius }
@@ -84,6 +90,11 @@ pub fn AlphaShapes.counts_at(self, radius: Radius) -> Counts {
     islands: vertices - @roles.bridges.count_by(stage),
     holes: @roles.loops.count_by(stage) - triangles,
   }
+}
+
+// The birth and death of every island and hole, with the longest-lived first.
+pub fn AlphaShapes.lifetimes(self) -> List<Lifetime> {
+  lifetimes.longest_first(@filtration, @roles)
 }
 
 // The least radius that gives at most this many islands, or none if no radius does.

@@ -62,6 +62,23 @@ pub fn triangle_filled(points: [Point], a: Point, b: Point, c: Point) -> Fractio
   if cross(a, b, c).negative or shared.high != place { none } else { reach(a, b, place) }
 }
 
+// The points that a chain of touching disks leads to from a start, in order. `is_touching` is given
+// the squared radius at which two disks first touch.
+pub fn island_of(points: [Point], start: Point, is_touching: fn(Fraction) -> Bool) -> List<Point> {
+  var found: List<Point> = [start], visited = 0
+  while visited < found.size {
+    for point in points {
+      if not found.has(point) and is_touching(reach(found[visited], point, zero)) {
+        found.push(point)
+      }
+    }
+
+    visited += 1
+  }
+
+  found.sorted()
+}
+
 // The islands and holes of whole disks, found from which pairs and triples of them overlap (the
 // Čech complex), by the textbook reduction of its boundary matrix.
 pub data Barcode { joins: List<Fraction>, holes: List<(Fraction, Fraction)> }

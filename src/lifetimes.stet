@@ -1,0 +1,119 @@
+// The birth and death of each island and hole, which topologists call a persistence diagram.
+
+import graph { UnionFind }
+import ./filtration { Filtration }
+import ./geometry { Point }
+import ./islands { EdgeRoles }
+import ./mesh { Vertex, half_of, twin }
+import ./radius { Radius }
+import ./timeline { Timeline }
+
+// A feature is there from its birth up to but not including its death. Islands are born at radius
+// zero, and only the last one has no death.
+pub data Lifetime { feature: Feature, birth: Radius, death: Radius? }
+
+pub type Feature = island(IslandFeature) | hole(HoleFeature)
+
+// An island is named after the point that it grew from. When islands meet, the one with the most
+// points lives on, or the least name of those, and the others join it. The size is how many points
+// this one had at the end.
+pub data IslandFeature { name: Point, size: Int, joins: Point? }
+
+// When an edge splits a hole, the part that lasts longer is the old hole, and the other is new.
+pub data HoleFeature { opened_by: [Point; 2], closed_by: [Point; 3] }
+
+// Death minus birth, in floats. It's infinite for the last island.
+pub fn Lifetime.length(self) -> F64 {
+  death = @death else return F64.infinity()
+  death.to_float() - @birth.to_float()
+}
+
+pub fn longest_first(filtration: Filtration, roles: EdgeRoles) -> List<Lifetime> {
+  var lifetimes = of_islands(filtration, roles.bridges)
+  lifetimes.append(of_holes(filtration, roles.loops))
+  lifetimes.sort_by(lifetime => -lifetime.length())
+  lifetimes
+}
+
+// From the last to die to the first.
+fn of_islands(filtration: Filtration, bridges: Timeline) -> List<Lifetime> {
+  points = filtration.mesh.points
+  if points.is_empty() { return [] }
+
+  var islands = NamedIslands.new(points.size), lifetimes = List<Lifetime>()
+  for tied in bridges.arrivals.chunks_by(bridge => bridge.stage) {
+    // No island grows until all the tied bridges are in, so their order can't pick the survivor.
+    var absorbed = List<Vertex>()
+    for bridge in tied {
+      absorbed.push(islands.join(filtration.mesh.vertices(bridge.id)))
+    }
+
+    death = filtration.radius(tied[0].stage)
+    for name in absorbed {
+      (survivor, size) = (islands.name_of(name), islands.size_by_name[name])
+      islands.size_by_name[survivor] += size
+      island = IslandFeature { name: points[name], size, joins: points[survivor] }
+      lifetimes.push(Lifetime { feature: :island(island), birth: Radius.zero(), death })
+    }
+  }
+
+  last = IslandFeature { name: points[islands.name_of(0)], size: points.size, joins: none }
+  lifetimes.push(Lifetime { feature: :island(last), birth: Radius.zero(), death: none })
+  lifetimes.reverse()
+  lifetimes
+}
+
+type NamedIslands { sets: UnionFind, name_by_root: List<Vertex>, size_by_name: List<Int> }
+
+fn NamedIslands.new(count: Size) -> NamedIslands {
+  NamedIslands {
+    sets: UnionFind.new(),
+    name_by_root: List.filled_by(count, vertex => Vertex(vertex)),
+    size_by_name: List.filled(count, 1),
+  }
+}
+
+fn NamedIslands.name_of(edit self, vertex: Vertex) -> Vertex { @name_by_root[@sets.find(vertex)] }
+
+// Returns the name that's lost.
+fn NamedIslands.join(edit self, bridge: (Vertex, Vertex)) -> Vertex {
+  (a, b) = (@name_of(bridge.0), @name_of(bridge.1))
+  (kept, lost) = if (-@size_by_name[a], a) < (-@size_by_name[b], b) { (a, b) } else { (b, a) }
+  _ = @sets.union(a, b)
+  @name_by_root[@sets.find(a)] = kept
+  lost
+}
+
+// The regions that aren't filled in are numbered from the last to be filled to the first, so the
+// least number in a set, which is its root, is the triangle that closes it.
+const outside: Size = 0
+
+// This runs time backward. Each triangle is then a new hole, and taking away a loop edge merges the
+// regions on its two sides. The one of those that closes sooner is the hole that the edge opened.
+fn of_holes(filtration: Filtration, loops: Timeline) -> List<Lifetime> {
+  mesh = filtration.mesh
+  triangles = filtration.triangles.arrivals
+  var region_of = List.filled(2 * mesh.edge_count(), outside)
+  for index, triangle in triangles {
+    for side in mesh.sides(triangle.id) { region_of[side] = triangles.size - index }
+  }
+
+  var regions = UnionFind.new(), lifetimes = List<Lifetime>()
+  for edge in reverse loops.arrivals {
+    left = regions.find(region_of[half_of(edge.id)])
+    right = regions.find(region_of[twin(half_of(edge.id))])
+    if not regions.union(left, right) { panic("a loop in the plane has two sides") }
+
+    // A hole that closes at the radius where it opens is in no shape.
+    triangle = triangles[triangles.size - max(left, right)]
+    if triangle.stage == edge.stage { continue }
+    hole = HoleFeature { opened_by: mesh.ends(edge.id), closed_by: mesh.corners(triangle.id) }
+    lifetimes.push(Lifetime {
+      feature: :hole(hole),
+      birth: filtration.radius(edge.stage),
+      death: filtration.radius(triangle.stage),
+    })
+  }
+
+  lifetimes
+}

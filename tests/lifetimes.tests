@@ -1,0 +1,98 @@
+// The list of births and deaths.
+
+import alphashapes { AlphaShapes, HoleFeature, IslandFeature, Lifetime, Point, Radius }
+import ./clouds { Layout, at, cloud, grid }
+import ./model { Fraction, squared }
+
+fn island(name: Point, size: Int, joins: Point?, death: Radius?) -> Lifetime {
+  Lifetime { feature: :island(IslandFeature { name, size, joins }), birth: Radius.zero(), death }
+}
+
+fn holes(shapes: AlphaShapes) -> List<(Radius, Radius)> {
+  shapes.lifetimes()
+    .filter_map(life => if life.feature is :hole(_) { (life.birth, try life.death) } else { none })
+}
+
+expect AlphaShapes([]).lifetimes() == []
+
+test "an acute triangle has three islands, and then a brief hole" {
+  (a, b, c) = (at(0, 0), at(6, 0), at(3, 4))
+  expect AlphaShapes([a, b, c]).lifetimes() == [
+    island(a, 3, none, none),
+    island(b, 1, a, Radius.from_float(2.5)),
+    island(c, 1, a, Radius.from_float(2.5)),
+    Lifetime {
+      feature: :hole(HoleFeature { opened_by: [a, b], closed_by: [a, b, c] }),
+      birth: Radius.from_int(3),
+      death: Radius.from_float(3.125),
+    },
+  ]
+}
+
+test "a right or obtuse triangle never has a hole" {
+  expect holes(AlphaShapes([at(0, 0), at(6, 0), at(3, each(1..=3))])) == []
+}
+
+test "a stray point joins a larger island, and not the other way around" {
+  stray = at(-10, 0)
+  expect AlphaShapes(grid(0, 1) + [stray]).lifetimes()[..2]
+    == [island(at(0, 0), 5, none, none), island(stray, 1, at(0, 0), Radius.from_int(5))]
+}
+
+test "when a hole splits, the part that lasts longer keeps its birth" {
+  large_room = [at(0, 3), at(-3, 7), at(-8, 7), at(-12, 4), at(-15, 0)]
+  small_room = [at(4, 4), at(7, 0)]
+  walls = (large_room[..] + small_room).flat_map(point => [point, at(point.x, -point.y)])
+  found = holes(AlphaShapes(walls))
+  expect found[0].0 == Radius.from_float(2.5) and found[0].1.to_float() > 6.0
+  expect found[1].0 == Radius.from_int(3) and found[1].1.to_float() < 5.0
+}
+
+test "births and deaths are those of the disks" (layout: Layout, seed: Int) {
+  shapes = AlphaShapes(cloud(layout, seed.floor_mod(12), seed))
+  (lifetimes, expected) = (shapes.lifetimes(), model.barcode(shapes.points()))
+  expect lifetimes.map(life => -life.length()).is_sorted()
+
+  islands = lifetimes.filter(life => life.feature is :island(_))
+  expect islands.size == shapes.points().size
+  expect islands.filter_map(life => life.death.map(squared)) == expected.joins.reversed()
+
+  found = holes(shapes).map(((birth, death)) => (squared(birth), squared(death)))
+  for hole in found + expected.holes {
+    expect found.count(each => each == hole) == expected.holes.count(each => each == hole)
+  }
+}
+
+test "a hole is born with its edge, and dies with its triangle" (layout: Layout, seed: Int) {
+  shapes = AlphaShapes(cloud(layout, seed.floor_mod(20), seed))
+  (edges, triangles) = (shapes.edges(), shapes.triangles())
+  for life in shapes.lifetimes() {
+    :hole(hole) = life.feature else continue
+    expect edges.any(edge => edge.ends == hole.opened_by and edge.radius == life.birth)
+    expect triangles.any(each => each.corners == hole.closed_by and each.radius == life.death)
+  }
+}
+
+test "an island joins the largest that it meets, which outlives it" (layout: Layout, seed: Int) {
+  shapes = AlphaShapes(cloud(layout, seed.floor_mod(10), seed))
+  (points, lifetimes) = (shapes.points(), shapes.lifetimes())
+  for life in lifetimes {
+    :island(dying) = life.feature else continue
+    expect (dying.joins is none) == (life.death is none)
+    death = life.death.map(squared) else continue
+    survivor = dying.joins else continue
+
+    before = model.island_of(points, dying.name, touch => touch.is_below(death))
+    other = model.island_of(points, survivor, touch => touch.is_below(death))
+    after = model.island_of(points, dying.name, touch => not death.is_below(touch))
+    expect dying.size == before.size and not before.has(survivor) and after.has(survivor)
+    expect other.size > before.size or (other.size == before.size and survivor < dying.name)
+    expect lifetimes.count(each => is_island_after(each, survivor, death)) == 1
+  }
+}
+
+fn is_island_after(life: Lifetime, name: Point, now: Fraction) -> Bool {
+  life.feature is :island(found)
+    and found.name == name
+    and (life.death.map(death => now.is_below(squared(death))) else true)
+}
