@@ -13,11 +13,16 @@ import ./src/geometry
 import ./src/islands { EdgeRoles }
 import ./src/lifetimes
 import ./src/radius as radii
+import ./src/shape
 import ./src/timeline { Arrival, Stage }
 
 pub type Point = geometry.Point
 pub type Radius = radii.Radius
 pub type InvalidRadius = radii.InvalidRadius
+
+pub type Shape = shape.Shape
+pub type Island = shape.Island
+pub type Ring = shape.Ring
 
 pub type Lifetime = lifetimes.Lifetime
 pub type Feature = lifetimes.Feature
@@ -76,6 +81,11 @@ pub fn AlphaShapes.edges_at(self, radius: Radius) -> List<Edge> {
 // The triangles that are filled in at a radius, which are the first of `triangles()`.
 pub fn AlphaShapes.triangles_at(self, radius: Radius) -> List<Triangle> {
   @filtration.triangles.arrived_by(@filtration.stage_at(radius)).map(each => @triangle(each))
+}
+
+// The outlines, holes and stray points at a radius.
+pub fn AlphaShapes.shape_at(self, radius: Radius) -> Shape {
+  shape.at_stage(@filtration, @filtration.stage_at(radius))
 }
 
 // This takes O(log n) time, so it suits a sweep over many radii.

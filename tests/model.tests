@@ -79,6 +79,13 @@ pub fn island_of(points: [Point], start: Point, is_touching: fn(Fraction) -> Boo
   found.sorted()
 }
 
+// Twice the area that a ring encloses, which is negative if it runs clockwise.
+pub fn doubled_area(ring: [Point]) -> Integer {
+  var total = Integer.from_int(0)
+  for i in 2..ring.size { total = total.add(cross(ring[0], ring[i - 1], ring[i])) }
+  total
+}
+
 // The islands and holes of whole disks, found from which pairs and triples of them overlap (the
 // Čech complex), by the textbook reduction of its boundary matrix.
 pub data Barcode { joins: List<Fraction>, holes: List<(Fraction, Fraction)> }

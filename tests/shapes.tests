@@ -1,0 +1,78 @@
+// Outlines, holes and stray points.
+
+import alphashapes { AlphaShapes, Island, Point, Radius, Ring }
+import ./clouds { Layout, at, cloud, grid }
+import ./model { squared }
+
+expect AlphaShapes([]).shape_at(Radius.from_int(1)).islands == []
+
+test "a square is strays, then a frame, then solid" {
+  (a, b, c, d) = (at(0, 0), at(2, 0), at(2, 2), at(0, 2))
+  shapes = AlphaShapes([a, b, c, d])
+  bare = shapes.shape_at(Radius.from_float(0.99))
+  expect bare.strays() == [a, d, b, c] and bare.outlines() == [] and bare.holes() == []
+  expect shapes.shape_at(Radius.from_int(1)).islands
+    == [Island { points: [a, d, b, c], outline: [a, b, c, d], holes: [[a, d, c, b]] }]
+  expect shapes.shape_at(Radius.from_square(2)).islands
+    == [Island { points: [a, d, b, c], outline: [a, b, c, d], holes: [] }]
+}
+
+test "an outline goes out and back along bare edges" {
+  (a, b, c, far) = (at(0, 0), at(0, 2), at(0, 4), at(9, 9))
+  shape = AlphaShapes([a, b, c, far]).shape_at(Radius.from_int(1))
+  expect shape.outlines() == [[a, b, c, b]] and shape.strays() == [far] and shape.holes() == []
+}
+
+test "an outline can pass its least point twice" {
+  (tip, upper, lower) = (at(0, 0), at(3, 4), at(3, -4))
+  shape = AlphaShapes([tip, upper, lower]).shape_at(Radius.from_int(3))
+  expect steps(shape.outlines()) == steps([[tip, lower, tip, upper]]) and shape.holes() == []
+}
+
+test "an island in a hole is an island of its own" {
+  frame = grid(-5, 5).filter(point => max(point.x.abs(), point.y.abs()) == 5)
+  shape = AlphaShapes(frame + grid(0, 1) + [at(-2, -2)]).shape_at(Radius.from_int(1))
+  expect shape.islands.map(island => (island.points.size, island.holes.size))
+    == [(40, 1), (1, 0), (4, 0)]
+}
+
+test "the islands are those of the disks, and as many as counted" (layout: Layout, seed: Int) {
+  shapes = AlphaShapes(cloud(layout, seed.floor_mod(10), seed))
+  for radius in shapes.radii() {
+    (shape, now) = (shapes.shape_at(radius), squared(radius))
+    expect shape.islands.size == shapes.counts_at(radius).islands
+    expect shape.islands.flat_map(island => island.points).sorted() == shapes.points()
+    for island in shape.islands {
+      expect island.points
+        == model.island_of(shapes.points(), island.outline[0], touch => not now.is_below(touch))
+    }
+  }
+}
+
+test "the rings bound exactly what's filled in" (layout: Layout, seed: Int) {
+  shapes = AlphaShapes(cloud(layout, seed.floor_mod(20), seed))
+  for radius in shapes.radii() {
+    shape = shapes.shape_at(radius)
+    expect shape.holes().size == shapes.counts_at(radius).holes
+    for island in shape.islands {
+      expect island.outline[0] == island.points[0]
+      expect model.doubled_area(island.outline).sign() >= 0
+      for hole in island.holes {
+        expect model.doubled_area(hole).sign() < 0
+        expect hole.min() == hole[0] and island.points.has(hole[0])
+      }
+    }
+
+    // On the right of each edge, in each direction, is either a triangle or open space.
+    edges = shapes.edges_at(radius).map(edge => copy edge.ends[..])
+    clockwise = shapes.triangles_at(radius).map(triangle => triangle.corners.reversed())
+    expect steps(shape.outlines() + shape.holes() + clockwise) == steps(edges)
+  }
+}
+
+// Each point of some rings with the one after it, in order.
+fn steps(rings: [Ring]) -> List<(Point, Point)> {
+  rings
+    .flat_map(ring => List.filled_by(ring.size, i => (ring[i], ring[(i + 1) % ring.size])))
+    .sorted()
+}
