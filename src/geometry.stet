@@ -62,6 +62,10 @@ pub fn Short.cross(self, other: Short) -> Int { @x * other.y - @y * other.x }
 pub fn big_dot_at(origin: Point, a: Point, b: Point) -> Integer {
   claim result.value() == dot_at(origin, a, b)
 
+  if Short.between(origin, a) is some(u) and Short.between(origin, b) is some(v) {
+    return Integer.from_int(u.dot(v))
+  }
+
   big_offset(origin.x, a.x)
     .mul(big_offset(origin.x, b.x))
     .add(big_offset(origin.y, a.y).mul(big_offset(origin.y, b.y)))
@@ -69,6 +73,10 @@ pub fn big_dot_at(origin: Point, a: Point, b: Point) -> Integer {
 
 pub fn big_cross_at(origin: Point, a: Point, b: Point) -> Integer {
   claim result.value() == cross_at(origin, a, b)
+
+  if Short.between(origin, a) is some(u) and Short.between(origin, b) is some(v) {
+    return Integer.from_int(u.cross(v))
+  }
 
   big_offset(origin.x, a.x)
     .mul(big_offset(origin.y, b.y))
