@@ -8,7 +8,9 @@
 
 pub module
 
-import ./src/filtration { Filtration }
+part laws
+
+import ./src/filtration { Filtration, stages_follow_radii }
 import ./src/geometry
 import ./src/islands { EdgeRoles }
 import ./src/lifetimes
@@ -52,6 +54,10 @@ pub fn AlphaShapes.new(points: [Point]) -> AlphaShapes {
 
 // Nothing after this sees the order that the points came in.
 fn in_order(points: [Point]) -> List<Point> {
+  claim result.strictly_sorted((a, b) => a < b)
+  claim every point in points { result.has(point) }
+  claim every point in result { points.has(point) }
+
   var distinct = points.sorted()
   distinct.dedup()
   distinct
@@ -61,11 +67,11 @@ fn in_order(points: [Point]) -> List<Point> {
 pub fn AlphaShapes.points(self) -> [Point] { @filtration.mesh.points }
 
 // Every edge of the triangulation, in order of radius.
-pub fn AlphaShapes.edges(self) -> List<Edge> { @filtration.edges.arrivals.map(each => @edge(each)) }
+pub fn AlphaShapes.edges(self) -> List<Edge> { @edges_of(@filtration.edges.arrivals) }
 
 // Every triangle of the triangulation, in order of radius.
 pub fn AlphaShapes.triangles(self) -> List<Triangle> {
-  @filtration.triangles.arrivals.map(each => @triangle(each))
+  @triangles_of(@filtration.triangles.arrivals)
 }
 
 // Zero, and then each radius at which the shape changes, in increasing order.
@@ -75,12 +81,12 @@ pub fn AlphaShapes.radii(self) -> List<Radius> {
 
 // The edges that are filled in at a radius, which are the first of `edges()`.
 pub fn AlphaShapes.edges_at(self, radius: Radius) -> List<Edge> {
-  @filtration.edges.arrived_by(@filtration.stage_at(radius)).map(each => @edge(each))
+  @edges_of(@filtration.edges.arrived_by(@filtration.stage_at(radius)))
 }
 
 // The triangles that are filled in at a radius, which are the first of `triangles()`.
 pub fn AlphaShapes.triangles_at(self, radius: Radius) -> List<Triangle> {
-  @filtration.triangles.arrived_by(@filtration.stage_at(radius)).map(each => @triangle(each))
+  @triangles_of(@filtration.triangles.arrived_by(@filtration.stage_at(radius)))
 }
 
 // The outlines, holes and stray points at a radius.
@@ -129,11 +135,28 @@ fn AlphaShapes.first_stage_with_at_most(self, islands: Int) -> Stage? {
   if islands < 0 { none } else { @roles.bridges.first_stage_with(@points().size - islands) }
 }
 
-fn AlphaShapes.edge(self, arrival: Arrival) -> Edge {
-  Edge { ends: @filtration.mesh.ends(arrival.id), radius: @filtration.radius(arrival.stage) }
+fn AlphaShapes.edges_of(self, arrivals: [Arrival]) -> List<Edge> {
+  claim result.size == arrivals.size
+  claim every i, edge in result { edge.ends == @filtration.mesh.ends(arrivals[i].id) }
+
+  var edges = List<Edge>()
+  for arrival in arrivals {
+    ends = @filtration.mesh.ends(arrival.id)
+    edges.push(Edge { ends, radius: @filtration.radius(arrival.stage) })
+  }
+
+  edges
 }
 
-fn AlphaShapes.triangle(self, arrival: Arrival) -> Triangle {
-  corners = @filtration.mesh.corners(arrival.id)
-  Triangle { corners, radius: @filtration.radius(arrival.stage) }
+fn AlphaShapes.triangles_of(self, arrivals: [Arrival]) -> List<Triangle> {
+  claim result.size == arrivals.size
+  claim every i, triangle in result { triangle.corners == @filtration.mesh.corners(arrivals[i].id) }
+
+  var triangles = List<Triangle>()
+  for arrival in arrivals {
+    corners = @filtration.mesh.corners(arrival.id)
+    triangles.push(Triangle { corners, radius: @filtration.radius(arrival.stage) })
+  }
+
+  triangles
 }

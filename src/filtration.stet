@@ -4,7 +4,7 @@ import ./circle { Circle, rank_by_radius }
 import ./delaunay
 import ./geometry { Point, is_obtuse, turns_left }
 import ./mesh { HalfEdge, Mesh, edge_of, half_of, twin }
-import ./radius { Radius }
+import ./radius { Radius, order_is_transitive }
 import ./timeline { Arrival, Stage, Timeline }
 
 // A triangle's id is the half-edge that leaves its least corner and has it on the left.
@@ -47,9 +47,20 @@ pub fn Filtration.radius(self, stage: Stage) -> Radius {
   if stage == 0 { Radius.zero() } else { @witnesses[stage - 1].circle(@mesh).radius() }
 }
 
-// The stage that a radius falls in.
+// The stage that a radius falls in, by binary search.
 pub fn Filtration.stage_at(self, radius: Radius) -> Stage {
-  @witnesses.partition_point(cell => cell.circle(@mesh).radius().compare(radius) <= 0)
+  claim result == @searched(radius, 0, @witnesses.size)
+
+  var low: Stage = 0, high: Stage = @witnesses.size
+  while low < high {
+    invariant low <= high <= @witnesses.size
+    invariant @searched(radius, low, high) == @searched(radius, 0, @witnesses.size)
+
+    middle = high - (high - low) / 2
+    if @radius(middle).compare(radius) <= 0 { low = middle } else { high = middle - 1 }
+  }
+
+  low
 }
 
 // These are the cells that are filled in at the radius of their own circle, when the disks of their
@@ -88,4 +99,52 @@ fn Cell.each_edge(self, mesh: Mesh, visit: fn(Size)) {
     :edge(half) => visit(edge_of(half))
     :triangle(half) => for side in mesh.sides(half) { visit(edge_of(side)) }
   }
+}
+
+// What follows proves that a larger radius never finds an earlier stage. It goes by the steps of
+// the search, so it doesn't depend on the floats that put the stages in order.
+
+pub spec fn Filtration.searched(self, radius: Radius, low: Stage, high: Stage) -> Stage {
+  decreases high - low
+  claim low <= result <= max(low, high)
+
+  if low >= high { return low }
+  middle = high - (high - low) / 2
+  if @is_reached(middle, radius) {
+    @searched(radius, middle, high)
+  } else {
+    @searched(radius, low, middle - 1)
+  }
+}
+
+spec fn Filtration.is_reached(self, stage: Stage, radius: Radius) -> Bool {
+  if @radius(stage) returns start { start.is_at_most(radius) }
+}
+
+proof fn search_follows_radius(
+  filtration: Filtration,
+  smaller: Radius,
+  larger: Radius,
+  low: Stage,
+  high: Stage,
+) {
+  require smaller.is_at_most(larger)
+  decreases high - low
+  claim filtration.searched(smaller, low, high) <= filtration.searched(larger, low, high)
+
+  if low >= high { return }
+  middle = high - (high - low) / 2
+  if filtration.radius(middle) returns start { order_is_transitive(start, smaller, larger) }
+  search_follows_radius(filtration, smaller, larger, middle, high)
+  search_follows_radius(filtration, smaller, larger, low, middle - 1)
+}
+
+pub proof fn stages_follow_radii(filtration: Filtration, smaller: Radius, larger: Radius) {
+  require smaller.is_at_most(larger)
+
+  claim if filtration.stage_at(smaller) returns before {
+    if filtration.stage_at(larger) returns after { before <= after }
+  }
+
+  search_follows_radius(filtration, smaller, larger, 0, filtration.witnesses.size)
 }
