@@ -44,6 +44,7 @@ pub data Counts { vertices: Int, edges: Int, triangles: Int, islands: Int, holes
 pub data RadiusRange { from: Radius, until: Radius? }
 
 pub type AlphaShapes { filtration: Filtration, roles: EdgeRoles }
+  claim @roles.share_out(@filtration.edges)
 
 // Takes any points in any order, and counts a repeated one once. It takes O(n log n) time.
 pub fn AlphaShapes.new(points: [Point]) -> AlphaShapes {
@@ -96,6 +97,11 @@ pub fn AlphaShapes.shape_at(self, radius: Radius) -> Shape {
 
 // This takes O(log n) time, so it suits a sweep over many radii.
 pub fn AlphaShapes.counts_at(self, radius: Radius) -> Counts {
+  claim result.islands - result.holes == result.vertices - result.edges + result.triangles
+  claim result.vertices == @points().size
+  claim if @edges_at(radius) returns listed { result.edges == listed.size }
+  claim if @triangles_at(radius) returns listed { result.triangles == listed.size }
+
   stage = @filtration.stage_at(radius)
   vertices = @points().size
   triangles = @filtration.triangles.count_by(stage)

@@ -9,11 +9,24 @@ import ./timeline { Stage, Timeline }
 pub data EdgeRoles { bridges: Timeline, loops: Timeline }
 
 pub fn EdgeRoles.new(mesh: Mesh, edges: Timeline) -> EdgeRoles {
+  claim result.share_out(edges)
+
   var islands = UnionFind.new(), bridges = Timeline.new(), loops = Timeline.new()
-  for edge in edges.arrivals {
+  for at, edge in edges.arrivals {
+    invariant every stage: Stage {
+      bridges.total_by(stage) + loops.total_by(stage)
+        == edges.arrivals[..at].count(arrival => arrival.stage <= stage)
+    }
+
     (a, b) = mesh.vertices(edge.id)
     if islands.union(a, b) { bridges.push(edge) } else { loops.push(edge) }
   }
 
   EdgeRoles { bridges, loops }
+}
+
+pub spec fn EdgeRoles.share_out(self, edges: Timeline) -> Bool {
+  every stage: Stage {
+    @bridges.total_by(stage) + @loops.total_by(stage) == edges.total_by(stage)
+  }
 }

@@ -22,7 +22,7 @@ pub fn Timeline.push(edit self, arrival: Arrival) {
 
 // How many have arrived by a stage.
 pub fn Timeline.count_by(self, stage: Stage) -> Size {
-  claim result <= @arrivals.size
+  claim result == @total_by(stage)
   claim every i, arrival in @arrivals { (i < result) == (arrival.stage <= stage) }
 
   @arrivals.partition_point(arrival => arrival.stage <= stage)
@@ -37,4 +37,8 @@ pub fn Timeline.first_stage_with(self, count: Int) -> Stage? {
   }
 
   if count <= 0 { 0 } else { @arrivals.get(count - 1)?.stage }
+}
+
+pub spec fn Timeline.total_by(self, stage: Stage) -> Int {
+  @arrivals.count(arrival => arrival.stage <= stage)
 }
