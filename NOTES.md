@@ -12,3 +12,11 @@
 5. The order of the points never changes an answer.
 6. Each edge and triangle appears at exactly the radius where the disks first fill it in.
 7. The outlines, the counts and the births and deaths agree at every radius.
+
+## Other rules that a user would notice
+- Where four or more points lie on an empty circle, the package picks the diagonals. They arrive with their triangles, so the pick changes no outline or count.
+- An island in `lifetimes()` is named after one of its points. When islands meet, the one that had the most points just before that radius lives on, or the least name of those, by x and then y.
+- When an edge splits a hole, the part that lasts longer keeps the hole's birth, and the other is born then.
+- A hole that opens and closes at the same radius isn't listed.
+- Lifetimes are ordered by death minus birth in floats, though the births and deaths are exact.
+- An island inside a hole is an island of its own, and the hole's ring doesn't go around it.
