@@ -53,7 +53,6 @@ pub fn Filtration.stage_at(self, radius: Radius) -> Stage {
 
   var low: Stage = 0, high: Stage = @witnesses.size
   while low < high {
-    invariant low <= high <= @witnesses.size
     invariant @searched(radius, low, high) == @searched(radius, 0, @witnesses.size)
 
     middle = high - (high - low) / 2

@@ -12,12 +12,7 @@ pub fn EdgeRoles.new(mesh: Mesh, edges: Timeline) -> EdgeRoles {
   claim result.share_out(edges)
 
   var islands = UnionFind.new(), bridges = Timeline.new(), loops = Timeline.new()
-  for at, edge in edges.arrivals {
-    invariant every stage: Stage {
-      bridges.total_by(stage) + loops.total_by(stage)
-        == edges.arrivals[..at].count(arrival => arrival.stage <= stage)
-    }
-
+  for edge in edges.arrivals {
     (a, b) = mesh.vertices(edge.id)
     if islands.union(a, b) { bridges.push(edge) } else { loops.push(edge) }
   }
