@@ -44,7 +44,7 @@ pub data Counts { vertices: Int, edges: Int, triangles: Int, islands: Int, holes
 pub data RadiusRange { from: Radius, until: Radius? }
 
 pub type AlphaShapes { filtration: Filtration, roles: EdgeRoles }
-  claim @roles.share_out(@filtration.edges)
+  claim @roles.account_for(@filtration.edges)
 
 // Takes any points in any order, and counts a repeated one once. It takes O(n log n) time.
 pub fn AlphaShapes.new(points: [Point]) -> AlphaShapes {
@@ -141,6 +141,7 @@ fn AlphaShapes.first_stage_with_at_most(self, islands: Int) -> Stage? {
   if islands < 0 { none } else { @roles.bridges.first_stage_with(@points().size - islands) }
 }
 
+// These two use loops, since the prover can't follow a `map` whose items hold a Radius.
 fn AlphaShapes.edges_of(self, arrivals: [Arrival]) -> List<Edge> {
   claim result.size == arrivals.size
   claim every i, edge in result { edge.ends == @filtration.mesh.ends(arrivals[i].id) }

@@ -9,7 +9,7 @@ import ./timeline { Stage, Timeline }
 pub data EdgeRoles { bridges: Timeline, loops: Timeline }
 
 pub fn EdgeRoles.new(mesh: Mesh, edges: Timeline) -> EdgeRoles {
-  claim result.share_out(edges)
+  claim result.account_for(edges)
 
   var islands = UnionFind.new(), bridges = Timeline.new(), loops = Timeline.new()
   for edge in edges.arrivals {
@@ -20,7 +20,8 @@ pub fn EdgeRoles.new(mesh: Mesh, edges: Timeline) -> EdgeRoles {
   EdgeRoles { bridges, loops }
 }
 
-pub spec fn EdgeRoles.share_out(self, edges: Timeline) -> Bool {
+// Euler's formula follows from this: at every stage, each edge has been counted in just one role.
+pub spec fn EdgeRoles.account_for(self, edges: Timeline) -> Bool {
   every stage: Stage {
     @bridges.total_by(stage) + @loops.total_by(stage) == edges.total_by(stage)
   }
