@@ -48,7 +48,7 @@ Coordinates can be any Ints. The points may repeat, or lie on one line or circle
 | `edges_at(radius)`, `triangles_at(radius)` | Those that are filled in at a radius, including any with that very radius. |
 | `points()`, `radii()` | The distinct points, and zero followed by each radius at which the shape changes. |
 
-With y pointing up, outlines run counterclockwise and holes run clockwise. Both go out and back along an edge that sticks out, so they aren't always simple polygons.
+With y pointing up, outlines run counterclockwise and holes run clockwise. Both go out and back along an edge that sticks out, so they aren't always simple polygons. Each starts at its least point, by x and then y. The islands are in order of their least points. An island's holes are in order of their first points, and then of the points that follow.
 
 A `Radius` is the exact square root of a fraction. Make one with `from_int`, `from_float` or `from_square(numerator, denominator)`, which fail with `InvalidRadius` if it's negative or not finite. Compare two with `==` or `compare`. `square()` gives the fraction. `to_float()` and printing round up, so an edge is still there if you type its radius back in.
 

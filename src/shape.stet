@@ -10,7 +10,8 @@ import ./timeline { Arrival, Stage }
 // that lies in another's hole.
 pub data Shape { islands: List<Island> }
 
-// The points are in order. The outline runs counterclockwise, and each hole runs clockwise.
+// The points are in order. The outline runs counterclockwise, and each hole runs clockwise. The
+// holes are in order of their first points, and then of the points that follow.
 pub data Island { points: List<Point>, outline: Ring, holes: List<Ring> }
 
 // A closed walk along edges. It starts at its least point, which isn't repeated at the end. It goes

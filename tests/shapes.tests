@@ -36,6 +36,17 @@ test "an island in a hole is an island of its own" {
     == [(40, 1), (1, 0), (4, 0)]
 }
 
+test "an island's holes are in order of their least points" {
+  net = AlphaShapes(grid(0, 5)).shape_at(Radius.from_float(0.5))
+  expect net.holes().map(hole => hole[0]) == grid(0, 4)
+}
+
+test "holes that share their least point are in order of their next" {
+  (tip, middle, upper, lower) = (at(0, 0), at(10, 0), at(5, 9), at(5, -9))
+  expect AlphaShapes([tip, middle, upper, lower]).shape_at(Radius.from_float(5.2)).holes()
+    == [[tip, upper, middle], [tip, middle, lower]]
+}
+
 test "the islands are those of the disks, and as many as counted" (layout: Layout, seed: Int) {
   shapes = AlphaShapes(cloud(layout, seed.floor_mod(10), seed))
   for radius in shapes.radii() {
@@ -54,8 +65,9 @@ test "the rings bound exactly what's filled in" (layout: Layout, seed: Int) {
   for radius in shapes.radii() {
     shape = shapes.shape_at(radius)
     expect shape.holes().size == shapes.counts_at(radius).holes
+    expect shape.islands.map(island => island.points[0]).is_sorted()
     for island in shape.islands {
-      expect island.outline[0] == island.points[0]
+      expect island.outline[0] == island.points[0] and island.holes.is_sorted()
       expect model.doubled_area(island.outline).sign() >= 0
       for hole in island.holes {
         expect model.doubled_area(hole).sign() < 0
