@@ -21,6 +21,8 @@ type Cell = edge(HalfEdge) | triangle(HalfEdge)
 
 // The points have to be sorted, with no repeats.
 pub fn Filtration.new(take points: List<Point>) -> Filtration {
+  proved require points.strictly_sorted((a, b) => a < b)
+
   mesh = delaunay.triangulate(points)
   cells = cells_with_empty_circles(mesh)
   var edges = Timeline.new(), triangles = Timeline.new(), witnesses = List<Cell>()
