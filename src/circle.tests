@@ -19,31 +19,34 @@ test "equal circles share a rank, however they're given" {
   ]) == [2, 3, 2, 1]
 }
 
-test "equal circles tie when their floats differ" {
+test "equal circles tie when their keys differ" {
   var differing = 0
-  for n in 100_000_000..100_000_050 {
+  for n in [1_000_000, 100_000_000].flat_map(from => List.filled_by(50, i => from + i)) {
     triangle = Circle.through(at(5 * n, 0), at(-3 * n, 4 * n), at(0, -5 * n))
     edge = Circle.across(at(0, 0), at(10 * n, 0))
     expect ranks([triangle, edge]) == [1, 1]
-    differing += Int(triangle.rough_square() != edge.rough_square())
+    differing += Int(triangle.key() != edge.key())
   }
 
   expect differing > 0
 }
 
-test "unequal circles don't tie when their floats do" {
+test "unequal circles don't tie when their keys do" {
   larger = Circle.across(at(0, 0), at(1 << 60, 1))
   smaller = Circle.across(at(0, 0), at(1 << 60, 0))
-  expect larger.rough_square() == smaller.rough_square()
+  expect larger.key() == smaller.key()
   expect ranks([larger, smaller, larger]) == [2, 1, 2]
 }
 
-test "a rough square is within nine floats of the true one" (layout: Layout, seed: Int) {
+test "a key is within one of the exact square's" (layout: Layout, seed: Int) {
   [a, b, c] = cloud(layout, 3, seed) else panic("three points were asked for")
   if big_cross_at(a, b, c).is_zero() { return }
   for circle in [Circle.across(a, b), Circle.through(a, b, c)] {
     (numerator, denominator) = circle.radius().square()
     nearest = numerator.divide_to_float(denominator) else panic("it fits in a float")
-    expect (Int(circle.rough_square().bits()) - Int(nearest.bits())).abs() <= 9
+
+    // A float has four more digits than a key, and its exponent has a bias of 1023 and not 301.
+    expected = Int(nearest.bits() >> 4) - ((1023 - 301) << 48)
+    expect (circle.key() - expected).abs() <= 1
   }
 }

@@ -103,7 +103,7 @@ fn Cell.each_edge(self, mesh: Mesh, visit: fn(Size)) {
 }
 
 // What follows proves that a larger radius never finds an earlier stage. It goes by the steps of
-// the search, so it doesn't depend on the floats that put the stages in order.
+// the search, so it doesn't depend on the keys that put the stages in order.
 
 pub spec fn Filtration.searched(self, radius: Radius, low: Stage, high: Stage) -> Stage {
   decreases high - low

@@ -17,9 +17,9 @@ pub fn cloud(layout: Layout, size: Size, seed: Int) -> List<Point> {
       :scattered => at(rng.below(1000), rng.below(1000))
       // Some of these are near enough for machine integers, and some aren't.
       :wide => at(rng.below(1 << 32), rng.below(1 << 32))
-      // Radii tie, but their floats may not.
+      // Radii tie, but their rough keys may not.
       :magnified => at(column * 123_456_789, row * 123_456_789)
-      // Radii differ, but their floats may not.
+      // Radii differ, but their rough keys may not.
       :nudged => at(column * (1 << 60) + rng.below(2), row * (1 << 60) + rng.below(2))
       :extreme => at(extremes[column + 3], extremes[row + 3])
       :line => at((column * 7 + row) * run, (column * 7 + row) * rise)
