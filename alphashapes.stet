@@ -17,10 +17,14 @@ import ./src/lifetimes
 import ./src/radius as radii
 import ./src/shape
 import ./src/timeline { Arrival, Stage }
+import ./src/fraction
 
 pub type Point = geometry.Point
 pub type Radius = radii.Radius
 pub type InvalidRadius = radii.InvalidRadius
+
+// Claims use this for a radius squared.
+pub type Fraction = fraction.Fraction
 
 pub type Shape = shape.Shape
 pub type Island = shape.Island
@@ -44,7 +48,7 @@ pub data Counts { vertices: Int, edges: Int, triangles: Int, islands: Int, holes
 pub data RadiusRange { from: Radius, until: Radius? }
 
 pub type AlphaShapes { filtration: Filtration, roles: EdgeRoles }
-  claim @roles.account_for(@filtration.edges)
+  claim @roles.account_for(@filtration.edges) and @roles.come_from(@filtration.edges)
 
 // Takes any points in any order, and counts a repeated one once. It takes O(n log n) time.
 pub fn AlphaShapes.new(points: [Point]) -> AlphaShapes {
@@ -143,6 +147,7 @@ fn AlphaShapes.first_stage_with_at_most(self, islands: Int) -> Stage? {
 
 // These two use loops, since the prover can't follow a `map` whose items hold a Radius.
 fn AlphaShapes.edges_of(self, arrivals: [Arrival]) -> List<Edge> {
+  proved require every arrival in arrivals { @filtration.edges.arrivals.has(arrival) }
   claim result.size == arrivals.size
   claim every i, edge in result { edge.ends == @filtration.mesh.ends(arrivals[i].id) }
 
@@ -156,6 +161,7 @@ fn AlphaShapes.edges_of(self, arrivals: [Arrival]) -> List<Edge> {
 }
 
 fn AlphaShapes.triangles_of(self, arrivals: [Arrival]) -> List<Triangle> {
+  proved require every arrival in arrivals { @filtration.triangles.arrivals.has(arrival) }
   claim result.size == arrivals.size
   claim every i, triangle in result { triangle.corners == @filtration.mesh.corners(arrivals[i].id) }
 

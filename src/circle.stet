@@ -1,10 +1,12 @@
-// The circles that give edges and triangles their radii, and how to put many of them in order.
+// The circles that give edges and triangles their radii.
+
+must only panic explicitly
 
 import big { Integer }
 import ./fraction { Fraction }
 import ./geometry { Point, Short, big_cross_at, big_dot_at, cross_at, dot_at }
 import ./radius { Radius, root_of }
-import ./rough { Key, Rough, doubtful_gap, is_key_of, product_is_near, quotient_is_near }
+import ./rough { Key, Rough, is_key_of, product_is_near, quotient_is_near }
 
 // A circle across a diameter, or through three points that aren't on a line.
 pub type Circle = across(Point, Point) | through(Point, Point, Point)
@@ -28,55 +30,46 @@ pub spec fn Circle.squared(self) -> Fraction {
 }
 
 pub fn Circle.radius(self) -> Radius {
+  proved require @is_proper()
+  claim result.squared() == @squared()
+
   match self {
     :across(a, b) => root_of(big_dot_at(a, b, b), Integer.from_int(4))
     :through(a, b, c) => {
       // A circumradius is the product of the sides, over four times the area.
       sides = big_dot_at(a, b, b).mul(big_dot_at(b, c, c)).mul(big_dot_at(c, a, a))
       four_areas = big_cross_at(a, b, c).mul_int(2)
+      proof has_a_radius(self)
+      prove sides.value() == @squared().top > 0
       root_of(sides, four_areas.mul(four_areas))
     }
   }
 }
 
-// Circles of the least radius have rank 1, those of the next have rank 2, and so on.
-pub data Ranked { index: Size, rank: Size }
+pub proof fn has_a_radius(circle: Circle) {
+  require circle.is_proper()
+  claim Fraction.zero().is_below(circle.squared()) and circle.squared().top > 0
+  claim circle.squared().is_short()
 
-// Ranks `count` circles exactly, and returns them from the smallest up. Rough keys do most of the
-// sorting, and only the runs that they leave in doubt are sorted again with big integers.
-pub fn rank_by_radius(count: Size, circle_at: fn(Size) -> Circle) -> List<Ranked> {
-  var estimates = List.filled_by(count, index => Estimate { index, key: circle_at(index).key() })
-  estimates.sort_by_int(estimate => estimate.key)
-
-  var ranked = List<Ranked>(), rank = 0, start = 0
-  for end in 1..=count {
-    if end < count and estimates[end].key - estimates[end - 1].key <= doubtful_gap { continue }
-    run = estimates[start..end]
-    start = end
-    if run is [only] {
-      rank += 1
-      ranked.push(Ranked { index: only.index, rank })
-      continue
-    }
-
-    var measured =
-      run.map(each => Measured { index: each.index, radius: circle_at(each.index).radius() })
-    measured.sort_with((a, b) => a.radius.compare(b.radius) < 0)
-    for at, next in measured {
-      if at == 0 or next.radius != measured[at - 1].radius { rank += 1 }
-      ranked.push(Ranked { index: next.index, rank })
-    }
+  if circle is :through(a, b, c) {
+    prove a != b and b != c and c != a
+    product_is_in_range(dot_at(a, b, b), dot_at(b, c, c), dot_at(c, a, a))
+    area = max(cross_at(a, b, c), -cross_at(a, b, c))
+    product_is_in_range(area, area, 4)
+    prove circle.squared().bottom == area * area * 4
   }
-
-  ranked
 }
 
-type Measured { index: Size, radius: Radius }
+proof fn product_is_in_range(x: Int, y: Int, z: Int) {
+  require 0 < x <= 1 << 130, 0 < y <= 1 << 130, 0 < z <= 1 << 130
+  claim 0 < x * y * z <= 1 << 390
 
-type Estimate { index: Size, key: Key }
+  product_grows(x, y, 1 << 130, 1 << 130)
+  product_grows(x * y, z, 1 << 260, 1 << 130)
+}
 
 // The radius squared, roughly. Every subtraction is exact, so even a sliver loses no digits.
-fn Circle.key(self) -> Key {
+pub fn Circle.key(self) -> Key {
   proved require @is_proper()
   claim is_key_of(result, @squared())
 

@@ -10,7 +10,7 @@ import ./mesh { HalfEdge, Mesh, Vertex, twin }
 // The points have to be sorted, with no repeats. If they're all on one line, the result is a path.
 pub fn triangulate(take points: List<Point>) -> Mesh {
   proved require points.strictly_sorted((a, b) => a < b)
-  claim result.points == points
+  claim result.points == points and result.is_finished()
   claim terminates
 
   var by_x = List.filled_by(points.size, vertex => Vertex(vertex))
@@ -20,8 +20,7 @@ pub fn triangulate(take points: List<Point>) -> Mesh {
   var built = Mesh.new(points)
   if by_x.size >= 2 { _ = add_piece(edit built, edit by_x, edit by_y, :x) }
 
-  // Callers loop over the edges by number.
-  if built.has_gaps() { panic("an edge was removed and not replaced") }
+  if not built.is_finished() { panic("a triangulation replaces each edge that it removes") }
   built
 }
 

@@ -1,10 +1,14 @@
 // The triangulation, with the stage at which each of its edges and triangles is filled in.
 
-import ./circle { Circle, rank_by_radius }
+must only panic explicitly
+
+import ./cell { Cell }
 import ./delaunay
+import ./fraction { Fraction, order_is_transitive }
 import ./geometry { Point, is_obtuse, turns_left }
-import ./mesh { HalfEdge, Mesh, edge_of, half_of, twin }
-import ./radius { Radius, order_is_transitive }
+import ./mesh { Mesh, edge_of, half_of, twin }
+import ./radius { Radius }
+import ./ranking { rank_by_radius }
 import ./timeline { Arrival, Stage, Timeline }
 
 // A triangle's id is the half-edge that leaves its least corner and has it on the left.
@@ -16,57 +20,129 @@ pub type Filtration {
   // to keep, so they're worked out when they're asked for.
   witnesses: List<Cell>,
 }
-
-type Cell = edge(HalfEdge) | triangle(HalfEdge)
+  claim @mesh.points.strictly_sorted((a, b) => a < b)
+  // Each stage has a larger radius than those before it, so no tie is split.
+  claim are_rising(@mesh, @witnesses)
+  // A triangle arrives at exactly its circumradius.
+  claim triangles_are_on_time(@triangles, @mesh, @witnesses)
+  // An edge arrives at exactly half its length, or else with a triangle that it's a side of.
+  claim edges_are_on_time(@edges, @triangles, @mesh, @witnesses)
 
 // The points have to be sorted, with no repeats.
 pub fn Filtration.new(take points: List<Point>) -> Filtration {
   proved require points.strictly_sorted((a, b) => a < b)
+  claim result.mesh.points == points
 
   mesh = delaunay.triangulate(points)
   cells = cells_with_empty_circles(mesh)
+  ranking = rank_by_radius(mesh, cells)
   var edges = Timeline.new(), triangles = Timeline.new(), witnesses = List<Cell>()
   var has_arrived = List.filled(mesh.edge_count(), false)
-  for ranked in rank_by_radius(cells.size, index => cells[index].circle(mesh)) {
+  for at, ranked in ranking {
+    invariant has_arrived.size == mesh.edge_count()
+    invariant if at == 0 {
+      witnesses.is_empty()
+    } else {
+      witnesses.size == ranking[at - 1].rank
+        and starts(cells[ranking[at - 1].index], witnesses.size, mesh, witnesses)
+    }
+
+    invariant are_rising(mesh, witnesses)
+    invariant triangles_are_on_time(triangles, mesh, witnesses)
+    invariant edges_are_on_time(edges, triangles, mesh, witnesses)
+
     (cell, stage) = (cells[ranked.index], ranked.rank)
     if stage > witnesses.size { witnesses.push(cell) }
-    if cell is :triangle(id) { triangles.push(Arrival { stage, id }) }
+    prove stage == witnesses.size and starts(cell, stage, mesh, witnesses)
+    prove are_rising(mesh, witnesses)
+    prove triangles_are_on_time(triangles, mesh, witnesses)
+    prove edges_are_on_time(edges, triangles, mesh, witnesses)
+    match cell {
+      :edge(half) => add_if_new(edit edges, edit has_arrived, Arrival { stage, id: edge_of(half) })
+      :triangle(id) => {
+        triangles.push(Arrival { stage, id })
+        prove triangles_are_on_time(triangles, mesh, witnesses)
 
-    // An edge with a point in its own circle arrives with the first of its triangles.
-    cell.each_edge(mesh, id => {
-      if not has_arrived[id] { edges.push(Arrival { stage, id }) }
-      has_arrived[id] = true
-    })
+        // An edge with a point in its own circle arrives with the first of its triangles.
+        for side in mesh.sides(id) {
+          invariant has_arrived.size == mesh.edge_count()
+          invariant edges_are_on_time(edges, triangles, mesh, witnesses)
+
+          add_if_new(edit edges, edit has_arrived, Arrival { stage, id: edge_of(side) })
+        }
+      }
+    }
   }
 
   Filtration { mesh, edges, triangles, witnesses }
+}
+
+fn add_if_new(edit edges: Timeline, edit has_arrived: [Bool], edge: Arrival) {
+  proved require edge.id < has_arrived.size
+  proved require every earlier in edges.arrivals { earlier.stage <= edge.stage }
+
+  if not has_arrived[edge.id] { edges.push(edge) }
+  has_arrived[edge.id] = true
 }
 
 pub fn Filtration.last_stage(self) -> Stage { @witnesses.size }
 
 // The radius at which a stage starts.
 pub fn Filtration.radius(self, stage: Stage) -> Radius {
+  require stage <= @last_stage()
+  claim result.squared() == @squared_at(stage)
+
   if stage == 0 { Radius.zero() } else { @witnesses[stage - 1].circle(@mesh).radius() }
 }
 
 // The stage that a radius falls in, by binary search.
 pub fn Filtration.stage_at(self, radius: Radius) -> Stage {
-  claim result == @searched(radius, 0, @witnesses.size)
+  claim result <= @last_stage()
+  claim every stage in 0..=@last_stage() {
+    (stage <= result) == @squared_at(stage).is_at_most(radius.squared())
+  }
 
   var low: Stage = 0, high: Stage = @witnesses.size
   while low < high {
-    invariant @searched(radius, low, high) == @searched(radius, 0, @witnesses.size)
+    invariant low <= high <= @last_stage() and @squared_at(low).is_at_most(radius.squared())
+    invariant high == @last_stage() or radius.squared().is_below(@squared_at(high + 1))
 
     middle = high - (high - low) / 2
     if @radius(middle).compare(radius) <= 0 { low = middle } else { high = middle - 1 }
   }
 
+  proof stages_rise(self)
   low
+}
+
+pub proof fn stages_follow_radii(filtration: Filtration, smaller: Radius, larger: Radius) {
+  require smaller.is_at_most(larger)
+
+  claim if filtration.stage_at(smaller) returns before {
+    if filtration.stage_at(larger) returns after { before <= after }
+  }
+
+  if filtration.stage_at(smaller) returns before {
+    order_is_transitive(filtration.squared_at(before), smaller.squared(), larger.squared())
+  }
+}
+
+pub proof fn stages_rise(filtration: Filtration) {
+  claim every later in 0..=filtration.last_stage() {
+    every earlier in 0..later {
+      filtration.squared_at(earlier).is_below(filtration.squared_at(later))
+    }
+  }
 }
 
 // These are the cells that are filled in at the radius of their own circle, when the disks of their
 // corners meet at its center. Every Delaunay triangle is one.
 fn cells_with_empty_circles(mesh: Mesh) -> List<Cell> {
+  proved require mesh.is_finished(), mesh.points.strictly_sorted((a, b) => a < b)
+  claim every cell in result {
+    cell.is_in(mesh) and if cell is :edge(half) { half % 2 == 0 }
+  }
+
   var cells = List<Cell>()
   for edge in 0..mesh.edge_count() {
     var is_empty = true
@@ -85,67 +161,57 @@ fn cells_with_empty_circles(mesh: Mesh) -> List<Cell> {
   cells
 }
 
-fn Cell.circle(self, mesh: Mesh) -> Circle {
-  match self {
-    :edge(half) => :across(mesh.start(half), mesh.end(half))
-    :triangle(half) => {
-      [a, b, c] = mesh.corners(half)
-      :through(a, b, c)
+// The square of the radius at which a stage starts.
+pub spec fn Filtration.squared_at(self, stage: Stage) -> Fraction {
+  require stage <= @last_stage()
+
+  start_of(stage, @mesh, @witnesses)
+}
+
+spec fn start_of(stage: Stage, mesh: Mesh, witnesses: [Cell]) -> Fraction {
+  require stage <= witnesses.size
+
+  if stage == 0 { Fraction.zero() } else { witnesses[stage - 1].squared(mesh) }
+}
+
+spec fn are_rising(mesh: Mesh, witnesses: [Cell]) -> Bool {
+  (every cell in witnesses { cell.is_in(mesh) }) and every j in 0..witnesses.size {
+    every i in 0..j {
+      witnesses[i].squared(mesh).is_below(witnesses[j].squared(mesh))
     }
   }
 }
 
-fn Cell.each_edge(self, mesh: Mesh, visit: fn(Size)) {
-  match self {
-    :edge(half) => visit(edge_of(half))
-    :triangle(half) => for side in mesh.sides(half) { visit(edge_of(side)) }
+// Whether a cell's circle has the very radius at which a stage starts.
+spec fn starts(cell: Cell, stage: Stage, mesh: Mesh, witnesses: [Cell]) -> Bool {
+  cell.is_in(mesh)
+    and 1 <= stage <= witnesses.size
+    and cell.squared(mesh).ties_with(witnesses[stage - 1].squared(mesh))
+}
+
+spec fn triangles_are_on_time(triangles: Timeline, mesh: Mesh, witnesses: [Cell]) -> Bool {
+  every triangle in triangles.arrivals {
+    triangle.id < 2 * mesh.edge_count()
+      and starts(:triangle(triangle.id), triangle.stage, mesh, witnesses)
   }
 }
 
-// What follows proves that a larger radius never finds an earlier stage. It goes by the steps of
-// the search, so it doesn't depend on the keys that put the stages in order.
-
-pub spec fn Filtration.searched(self, radius: Radius, low: Stage, high: Stage) -> Stage {
-  decreases high - low
-  claim low <= result <= max(low, high)
-
-  if low >= high { return low }
-  middle = high - (high - low) / 2
-  if @is_reached(middle, radius) {
-    @searched(radius, middle, high)
-  } else {
-    @searched(radius, low, middle - 1)
+spec fn edges_are_on_time(
+  edges: Timeline,
+  triangles: Timeline,
+  mesh: Mesh,
+  witnesses: [Cell],
+) -> Bool {
+  every edge in edges.arrivals {
+    edge.id < mesh.edge_count()
+      and 1 <= edge.stage <= witnesses.size
+      and (starts(:edge(half_of(edge.id)), edge.stage, mesh, witnesses)
+        or any triangle in triangles.arrivals { arrives_with(edge, triangle, mesh) })
   }
 }
 
-spec fn Filtration.is_reached(self, stage: Stage, radius: Radius) -> Bool {
-  if @radius(stage) returns start { start.is_at_most(radius) }
-}
-
-proof fn search_follows_radius(
-  filtration: Filtration,
-  smaller: Radius,
-  larger: Radius,
-  low: Stage,
-  high: Stage,
-) {
-  require smaller.is_at_most(larger)
-  decreases high - low
-  claim filtration.searched(smaller, low, high) <= filtration.searched(larger, low, high)
-
-  if low >= high { return }
-  middle = high - (high - low) / 2
-  if filtration.radius(middle) returns start { order_is_transitive(start, smaller, larger) }
-  search_follows_radius(filtration, smaller, larger, middle, high)
-  search_follows_radius(filtration, smaller, larger, low, middle - 1)
-}
-
-pub proof fn stages_follow_radii(filtration: Filtration, smaller: Radius, larger: Radius) {
-  require smaller.is_at_most(larger)
-
-  claim if filtration.stage_at(smaller) returns before {
-    if filtration.stage_at(larger) returns after { before <= after }
-  }
-
-  search_follows_radius(filtration, smaller, larger, 0, filtration.witnesses.size)
+spec fn arrives_with(edge: Arrival, triangle: Arrival, mesh: Mesh) -> Bool {
+  edge.stage == triangle.stage
+    and triangle.id < 2 * mesh.edge_count()
+    and any side in mesh.sides(triangle.id) { edge_of(side) == edge.id }
 }

@@ -9,7 +9,7 @@ import ./timeline { Stage, Timeline }
 pub data EdgeRoles { bridges: Timeline, loops: Timeline }
 
 pub fn EdgeRoles.new(mesh: Mesh, edges: Timeline) -> EdgeRoles {
-  claim result.account_for(edges)
+  claim result.account_for(edges) and result.come_from(edges)
 
   var islands = UnionFind.new(), bridges = Timeline.new(), loops = Timeline.new()
   for edge in edges.arrivals {
@@ -25,4 +25,9 @@ pub spec fn EdgeRoles.account_for(self, edges: Timeline) -> Bool {
   every stage: Stage {
     @bridges.total_by(stage) + @loops.total_by(stage) == edges.total_by(stage)
   }
+}
+
+pub spec fn EdgeRoles.come_from(self, edges: Timeline) -> Bool {
+  (every bridge in @bridges.arrivals { edges.arrivals.has(bridge) })
+    and every edge in @loops.arrivals { edges.arrivals.has(edge) }
 }

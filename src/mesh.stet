@@ -53,8 +53,10 @@ pub fn Mesh.new(take points: List<Point>) -> Mesh { Mesh { points } }
 pub fn Mesh.edge_count(self) -> Size { @links.size / 2 }
 pub fn Mesh.has(self, half: HalfEdge) -> Bool { half < @links.size }
 
-// Whether an edge was removed and not replaced, which leaves a gap in the edges' numbers.
-pub fn Mesh.has_gaps(self) -> Bool { not @vacant.is_empty() }
+// Whether the edges' numbers have no gaps, and each edge has two different ends.
+pub fn Mesh.is_finished(self) -> Bool {
+  @vacant.is_empty() and every half, link in @links { link.origin != @links[twin(half)].origin }
+}
 
 pub fn Mesh.origin(self, half: HalfEdge) -> Vertex {
   require @has(half)

@@ -2,6 +2,8 @@
 // always a fraction, so that is what's kept.
 
 import big { Integer }
+import ./fraction { Fraction }
+import ./rough { power_is_shift }
 
 // The fraction isn't reduced, since that costs far more than making or comparing it.
 pub type Radius { numerator: Integer, denominator: Integer }
@@ -45,6 +47,7 @@ pub fn Radius.from_square(numerator: Int, denominator: Int = 1) -> Radius fails 
 // The square root of numerator / denominator.
 pub fn root_of(take numerator: Integer, take denominator: Integer) -> Radius {
   require numerator.sign() >= 0, denominator.sign() > 0
+  claim result.squared().top == numerator.value() and result.squared().bottom == denominator.value()
 
   Radius { numerator, denominator }
 }
@@ -93,10 +96,30 @@ fn divided(number: Integer, factor: Integer) -> Integer {
   division.quotient
 }
 
-pub spec fn Radius.is_at_most(self, other: Radius) -> Bool {
-  @numerator.value() * other.denominator.value() <= other.numerator.value() * @denominator.value()
+pub spec fn Radius.squared(self) -> Fraction {
+  Fraction { top: @numerator.value(), bottom: @denominator.value() }
 }
 
-pub proof fn order_is_transitive(a: Radius, b: Radius, c: Radius) {
-  claim if a.is_at_most(b) and b.is_at_most(c) { a.is_at_most(c) }
+pub spec fn Radius.is_at_most(self, other: Radius) -> Bool {
+  @squared().is_at_most(other.squared())
+}
+
+// A sort's claims only cover a comparison that returns, and a product could be too long to store.
+pub proof fn short_radii_compare(a: Radius, b: Radius) {
+  require a.squared().is_short(), b.squared().is_short()
+  claim a.compare(b) returns _
+
+  has_few_limbs(a.numerator)
+  has_few_limbs(a.denominator)
+  has_few_limbs(b.numerator)
+  has_few_limbs(b.denominator)
+}
+
+proof fn has_few_limbs(number: Integer) {
+  require 0 <= number.value() < 1 << 448
+  claim number.magnitude.limbs.size <= 8
+
+  power_is_shift(448)
+  big.bit_size_at_most(number.value(), 448)
+  prove number.magnitude.bit_length() <= 448
 }

@@ -47,7 +47,7 @@ pub fn Rough.of_big(number: Integer) -> Rough {
   Rough { digits: digits.to_int() else never, exponent }
 }
 
-proof fn power_is_shift(exponent: Int) {
+pub proof fn power_is_shift(exponent: Int) {
   require exponent >= 0
   claim big.power(2, exponent) == 1 << exponent
 }

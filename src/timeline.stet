@@ -1,5 +1,7 @@
 // Things that arrive as the radius grows, and then stay.
 
+must only panic explicitly
+
 // The shape only changes at certain radii. Stage 0 is the bare points, and stage n starts at the
 // nth of those radii, so things that tie in radius have the same stage.
 pub type Stage = Size
@@ -22,7 +24,7 @@ pub fn Timeline.push(edit self, arrival: Arrival) {
 
 // How many have arrived by a stage.
 pub fn Timeline.count_by(self, stage: Stage) -> Size {
-  claim result == @total_by(stage)
+  claim result == @total_by(stage) and result <= @arrivals.size
   claim every i, arrival in @arrivals { (i < result) == (arrival.stage <= stage) }
 
   @arrivals.partition_point(arrival => arrival.stage <= stage)
