@@ -10,7 +10,8 @@ pub module
 
 part laws
 
-import ./src/filtration { Filtration, stages_follow_radii }
+import ./src/circle { Circle }
+import ./src/filtration { Filtration, edge_has_its_radius, stages_follow_radii, stages_rise }
 import ./src/geometry
 import ./src/islands { EdgeRoles }
 import ./src/lifetimes
@@ -72,25 +73,70 @@ fn in_order(points: [Point]) -> List<Point> {
 pub fn AlphaShapes.points(self) -> [Point] { @filtration.mesh.points }
 
 // Every edge of the triangulation, in order of radius.
-pub fn AlphaShapes.edges(self) -> List<Edge> { @edges_of(@filtration.edges.arrivals) }
+pub fn AlphaShapes.edges(self) -> List<Edge> {
+  claim every i in 1..result.size { result[i - 1].radius.is_at_most(result[i].radius) }
+
+  proof stages_rise(@filtration)
+  @edges_of(@filtration.edges.arrivals)
+}
 
 // Every triangle of the triangulation, in order of radius.
 pub fn AlphaShapes.triangles(self) -> List<Triangle> {
+  claim every i in 1..result.size { result[i - 1].radius.is_at_most(result[i].radius) }
+
+  // A triangle's radius is that of the circle through its corners.
+  claim every triangle in result {
+    spec (a, b, c) = (triangle.corners[0], triangle.corners[1], triangle.corners[2])
+    triangle.radius.squared().ties_with(Circle.through(a, b, c).squared())
+  }
+
+  proof stages_rise(@filtration)
   @triangles_of(@filtration.triangles.arrivals)
 }
 
 // Zero, and then each radius at which the shape changes, in increasing order.
 pub fn AlphaShapes.radii(self) -> List<Radius> {
-  List.filled_by(@filtration.last_stage() + 1, stage => @filtration.radius(stage))
+  claim result.size > 0 and result[0].squared().top == 0
+  claim every i in 1..result.size { result[i - 1].squared().is_below(result[i].squared()) }
+
+  var found = List<Radius>()
+  for stage in 0..@filtration.last_stage() + 1 {
+    invariant found.size == stage
+    invariant every i, radius in found { radius.squared() == @filtration.squared_at(i) }
+
+    found.push(@filtration.radius(stage))
+  }
+
+  proof stages_rise(@filtration)
+  found
 }
 
 // The edges that are filled in at a radius, which are the first of `edges()`.
 pub fn AlphaShapes.edges_at(self, radius: Radius) -> List<Edge> {
+  // They're just those whose radius has been reached.
+  claim if @edges() returns edges {
+    result.size <= edges.size
+      and (every i, edge in edges { (i < result.size) == edge.radius.is_at_most(radius) })
+      and every i, edge in result {
+        edge.ends == edges[i].ends and edge.radius.squared() == edges[i].radius.squared()
+      }
+  }
+
   @edges_of(@filtration.edges.arrived_by(@filtration.stage_at(radius)))
 }
 
 // The triangles that are filled in at a radius, which are the first of `triangles()`.
 pub fn AlphaShapes.triangles_at(self, radius: Radius) -> List<Triangle> {
+  // They're just those whose radius has been reached.
+  claim if @triangles() returns triangles {
+    result.size <= triangles.size
+      and (every i, each in triangles { (i < result.size) == each.radius.is_at_most(radius) })
+      and every i, each in result {
+        each.corners == triangles[i].corners
+          and each.radius.squared() == triangles[i].radius.squared()
+      }
+  }
+
   @triangles_of(@filtration.triangles.arrived_by(@filtration.stage_at(radius)))
 }
 
@@ -145,11 +191,14 @@ fn AlphaShapes.first_stage_with_at_most(self, islands: Int) -> Stage? {
   if islands < 0 { none } else { @roles.bridges.first_stage_with(@points().size - islands) }
 }
 
-// These two use loops, since the prover can't follow a `map` whose items hold a Radius.
+// These two and `radii` use loops, since the prover can't follow a `map` whose items hold a Radius.
 fn AlphaShapes.edges_of(self, arrivals: [Arrival]) -> List<Edge> {
   proved require every arrival in arrivals { @filtration.edges.arrivals.has(arrival) }
   claim result.size == arrivals.size
   claim every i, edge in result { edge.ends == @filtration.mesh.ends(arrivals[i].id) }
+  claim every i, edge in result {
+    edge.radius.squared() == @filtration.squared_at(arrivals[i].stage)
+  }
 
   var edges = List<Edge>()
   for arrival in arrivals {
@@ -164,6 +213,9 @@ fn AlphaShapes.triangles_of(self, arrivals: [Arrival]) -> List<Triangle> {
   proved require every arrival in arrivals { @filtration.triangles.arrivals.has(arrival) }
   claim result.size == arrivals.size
   claim every i, triangle in result { triangle.corners == @filtration.mesh.corners(arrivals[i].id) }
+  claim every i, triangle in result {
+    triangle.radius.squared() == @filtration.squared_at(arrivals[i].stage)
+  }
 
   var triangles = List<Triangle>()
   for arrival in arrivals {

@@ -41,6 +41,49 @@ pub proof fn a_larger_radius_adds_no_island(shapes: AlphaShapes, smaller: Radius
   stages_follow_radii(shapes.filtration, smaller, larger)
 }
 
+// Two edges, two triangles or one of each that tie are both in a shape, or neither is. Those that
+// are in come first in their list.
+pub proof fn ties_appear_together(shapes: AlphaShapes, radius: Radius) {
+  claim if shapes.edges() returns edges and shapes.triangles() returns triangles {
+    if shapes.edges_at(radius) returns drawn and shapes.triangles_at(radius) returns filled {
+      (every i, one in edges {
+        every j, other in edges {
+          if one.radius.ties_with(other.radius) { (i < drawn.size) == (j < drawn.size) }
+        }
+      })
+        and (every i, one in triangles {
+          every j, other in triangles {
+            if one.radius.ties_with(other.radius) { (i < filled.size) == (j < filled.size) }
+          }
+        })
+        and every i, edge in edges {
+          every j, triangle in triangles {
+            if edge.radius.ties_with(triangle.radius) { (i < drawn.size) == (j < filled.size) }
+          }
+        }
+    }
+  }
+}
+
+pub proof fn an_edge_has_half_its_length_or_waits_for_a_triangle(shapes: AlphaShapes, i: Size) {
+  claim if shapes.edges() returns edges and shapes.triangles() returns triangles {
+    if edges.get(i) is some(edge) {
+      edge.radius.squared().ties_with(Circle.across(edge.ends[0], edge.ends[1]).squared())
+        or any triangle in triangles { triangle.radius.ties_with(edge.radius) }
+    }
+  }
+
+  if shapes.filtration.edges.arrivals.get(i) is some(arrival) {
+    edge_has_its_radius(shapes.filtration, arrival)
+    if shapes.filtration.triangles.arrivals.find_where(each => each.stage == arrival.stage)
+        is some(k) {
+      prove if shapes.triangles() returns triangles {
+        triangles[k].radius.squared() == shapes.filtration.squared_at(arrival.stage)
+      }
+    }
+  }
+}
+
 pub proof fn order_and_repeats_change_nothing(these: [Point], those: [Point]) {
   require every point in these { those.has(point) }
   require every point in those { these.has(point) }

@@ -3,6 +3,7 @@
 must only panic explicitly
 
 import ./cell { Cell }
+import ./circle { Circle }
 import ./delaunay
 import ./fraction { Fraction, order_is_transitive }
 import ./geometry { Point, is_obtuse, turns_left }
@@ -124,6 +125,20 @@ pub proof fn stages_follow_radii(filtration: Filtration, smaller: Radius, larger
 
   if filtration.stage_at(smaller) returns before {
     order_is_transitive(filtration.squared_at(before), smaller.squared(), larger.squared())
+  }
+}
+
+pub proof fn edge_has_its_radius(filtration: Filtration, edge: Arrival) {
+  require filtration.edges.arrivals.has(edge)
+
+  spec ends = filtration.mesh.ends(edge.id)
+  claim filtration.squared_at(edge.stage).ties_with(Circle.across(ends[0], ends[1]).squared())
+    or any triangle in filtration.triangles.arrivals { triangle.stage == edge.stage }
+
+  own = Cell.edge(half_of(edge.id))
+  prove own.circle(filtration.mesh).squared() == Circle.across(ends[0], ends[1]).squared()
+  prove if own.is_in(filtration.mesh) {
+    own.squared(filtration.mesh) == own.circle(filtration.mesh).squared()
   }
 }
 

@@ -104,6 +104,8 @@ pub spec fn Radius.is_at_most(self, other: Radius) -> Bool {
   @squared().is_at_most(other.squared())
 }
 
+pub spec fn Radius.ties_with(self, other: Radius) -> Bool { @squared().ties_with(other.squared()) }
+
 // A sort's claims only cover a comparison that returns, and a product could be too long to store.
 pub proof fn short_radii_compare(a: Radius, b: Radius) {
   require a.squared().is_short(), b.squared().is_short()
