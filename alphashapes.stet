@@ -48,8 +48,13 @@ pub data Counts { vertices: Int, edges: Int, triangles: Int, islands: Int, holes
 // The radii from `from` up to but not including `until`. With no `until`, they go on forever.
 pub data RadiusRange { from: Radius, until: Radius? }
 
+pub spec fn RadiusRange.has(self, radius: Radius) -> Bool {
+  @from.is_at_most(radius) and not (@until is some(until) and until.is_at_most(radius))
+}
+
 pub type AlphaShapes { filtration: Filtration, roles: EdgeRoles }
   claim @roles.account_for(@filtration.edges) and @roles.come_from(@filtration.edges)
+  claim @roles.count_islands(@filtration.mesh, @filtration.edges)
 
 // Takes any points in any order, and counts a repeated one once. It takes O(n log n) time.
 pub fn AlphaShapes.new(points: [Point]) -> AlphaShapes {
@@ -171,12 +176,27 @@ pub fn AlphaShapes.lifetimes(self) -> List<Lifetime> {
 
 // The least radius that gives at most this many islands, or none if no radius does.
 pub fn AlphaShapes.radius_for_at_most(self, islands: Int) -> Radius? {
+  claim every radius: Radius {
+    if @counts_at(radius) returns counts {
+      (counts.islands <= islands) == (result is some(least) and least.is_at_most(radius))
+    }
+  }
+
   @filtration.radius(try @first_stage_with_at_most(islands))
 }
 
 // The radii that give exactly this many islands, or none if no radius does. Joins that tie happen
 // together, so the four corners of a square never make two or three.
 pub fn AlphaShapes.radii_for_exactly(self, islands: Int) -> RadiusRange? {
+  claim every radius: Radius {
+    if @counts_at(radius) returns counts {
+      (counts.islands == islands) == (result is some(range) and range.has(radius))
+    }
+  }
+
+  claim if result is some(range) { range.has(range.from) }
+
+  proof stages_rise(@filtration)
   if islands > @points().size { return none }
   from = try @first_stage_with_at_most(islands)
   until = @first_stage_with_at_most(islands - 1)
@@ -188,6 +208,12 @@ pub fn AlphaShapes.radii_for_exactly(self, islands: Int) -> RadiusRange? {
 }
 
 fn AlphaShapes.first_stage_with_at_most(self, islands: Int) -> Stage? {
+  claim if result is some(first) { first <= @filtration.last_stage() }
+  claim every stage: Stage {
+    (@points().size - @roles.bridges.total_by(stage) <= islands)
+      == (result is some(first) and first <= stage)
+  }
+
   if islands < 0 { none } else { @roles.bridges.first_stage_with(@points().size - islands) }
 }
 

@@ -12,6 +12,9 @@ import ./radius { Radius }
 import ./ranking { rank_by_radius }
 import ./timeline { Arrival, Stage, Timeline }
 
+// The sets that track islands and holes number their members in 32 bits.
+const max_count = (1 << 32) - 1
+
 // A triangle's id is the half-edge that leaves its least corner and has it on the left.
 pub type Filtration {
   pub readonly mesh: Mesh,
@@ -22,6 +25,7 @@ pub type Filtration {
   witnesses: List<Cell>,
 }
   claim @mesh.points.strictly_sorted((a, b) => a < b)
+  claim @mesh.points.size <= max_count and @triangles.arrivals.size <= max_count
   // Each stage has a larger radius than those before it, so no tie is split.
   claim are_rising(@mesh, @witnesses)
   // A triangle arrives at exactly its circumradius.
@@ -75,6 +79,7 @@ pub fn Filtration.new(take points: List<Point>) -> Filtration {
     }
   }
 
+  if max(mesh.points.size, triangles.arrivals.size) > max_count { panic("too many points") }
   Filtration { mesh, edges, triangles, witnesses }
 }
 

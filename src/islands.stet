@@ -1,6 +1,9 @@
 // How the edges, as they arrive, join the points into islands.
 
+must only panic explicitly
+
 import graph { UnionFind }
+import ./joins { are_edges_of, island_count, least_joined, one_more_edge }
 import ./mesh { Mesh }
 import ./timeline { Stage, Timeline }
 
@@ -9,15 +12,43 @@ import ./timeline { Stage, Timeline }
 pub data EdgeRoles { bridges: Timeline, loops: Timeline }
 
 pub fn EdgeRoles.new(mesh: Mesh, edges: Timeline) -> EdgeRoles {
+  proved require are_edges_of(edges.arrivals, mesh), mesh.points.size <= 1 << 32
   claim result.account_for(edges) and result.come_from(edges)
+  claim result.count_islands(mesh, edges)
 
   var islands = UnionFind.new(), bridges = Timeline.new(), loops = Timeline.new()
-  for edge in edges.arrivals {
+  for at, edge in edges.arrivals {
+    spec done = edges.arrivals[..at]
+
+    invariant every vertex in 0..mesh.points.size {
+      islands.smallest_in_set(vertex) == least_joined(mesh, done, vertex)
+    }
+
+    invariant every bridge in bridges.arrivals { done.has(bridge) }
+    invariant every other in loops.arrivals { done.has(other) }
+    invariant every stage: Stage {
+      bridges.total_by(stage) + loops.total_by(stage) == min(at, edges.count_by(stage))
+    }
+
+    invariant mesh.points.size - bridges.arrivals.size == island_count(mesh, done)
+    invariant every stage: Stage {
+      mesh.points.size - bridges.total_by(stage)
+        == island_count(mesh, edges.arrivals[..min(at, edges.count_by(stage))])
+    }
+
+    proof one_more_edge(mesh, edges.arrivals, at)
     (a, b) = mesh.vertices(edge.id)
     if islands.union(a, b) { bridges.push(edge) } else { loops.push(edge) }
   }
 
   EdgeRoles { bridges, loops }
+}
+
+// Each bridge leaves one island fewer.
+pub spec fn EdgeRoles.count_islands(self, mesh: Mesh, edges: Timeline) -> Bool {
+  are_edges_of(edges.arrivals, mesh) and every stage: Stage {
+    mesh.points.size - @bridges.total_by(stage) == island_count(mesh, edges.arrived_by(stage))
+  }
 }
 
 // Euler's formula follows from this: at every stage, each edge has been counted in just one role.

@@ -1,0 +1,70 @@
+// Which vertices some edges join. This is what claims mean by an island, and no code uses it.
+
+import ./mesh { Mesh }
+import ./timeline { Arrival }
+
+pub spec fn are_edges_of(edges: [Arrival], mesh: Mesh) -> Bool {
+  every edge in edges { edge.id < mesh.edge_count() }
+}
+
+// The least vertex that a chain of the edges leads to from a vertex.
+pub spec fn least_joined(mesh: Mesh, edges: [Arrival], vertex: Int) -> Int {
+  require are_edges_of(edges, mesh), vertex >= 0
+  decreases edges.size
+  claim 0 <= result <= vertex
+
+  last = edges.last() else return vertex
+  (rest, ends) = (edges[..edges.size - 1], mesh.vertices(last.id))
+  (a, b) = (least_joined(mesh, rest, ends.0), least_joined(mesh, rest, ends.1))
+  own = least_joined(mesh, rest, vertex)
+  if own == a or own == b { min(a, b) } else { own }
+}
+
+// Each island has one least vertex.
+pub spec fn island_count(mesh: Mesh, edges: [Arrival]) -> Int {
+  require are_edges_of(edges, mesh)
+
+  range_list(0, mesh.points.size).count(vertex => least_joined(mesh, edges, vertex) == vertex)
+}
+
+pub proof fn the_least_is_its_own(mesh: Mesh, edges: [Arrival], vertex: Int) {
+  require are_edges_of(edges, mesh), vertex >= 0
+  decreases edges.size
+  claim least_joined(mesh, edges, least_joined(mesh, edges, vertex))
+    == least_joined(mesh, edges, vertex)
+
+  if edges.last() is some(last) {
+    (rest, ends) = (edges[..edges.size - 1], mesh.vertices(last.id))
+    the_least_is_its_own(mesh, rest, vertex)
+    the_least_is_its_own(mesh, rest, ends.0)
+    the_least_is_its_own(mesh, rest, ends.1)
+  }
+}
+
+// An edge leaves one island fewer if its ends weren't joined, and otherwise changes nothing.
+pub proof fn one_more_edge(mesh: Mesh, edges: [Arrival], at: Int) {
+  require are_edges_of(edges, mesh), 0 <= at < edges.size
+
+  spec (before, after, ends) = (edges[..at], edges[..at + 1], mesh.vertices(edges[at].id))
+  spec (a, b) = (least_joined(mesh, before, ends.0), least_joined(mesh, before, ends.1))
+  claim island_count(mesh, after) == island_count(mesh, before) - Int(a != b)
+
+  the_least_is_its_own(mesh, before, ends.0)
+  the_least_is_its_own(mesh, before, ends.1)
+  prove after[..at] == before
+  vertices = range_list(0, mesh.points.size)
+  if a == b {
+    count_same(
+      vertices,
+      v => least_joined(mesh, before, v) == v,
+      v => least_joined(mesh, after, v) == v,
+    )
+  } else {
+    count_differs_at(
+      vertices,
+      max(a, b),
+      v => least_joined(mesh, before, v) == v,
+      v => least_joined(mesh, after, v) == v,
+    )
+  }
+}
