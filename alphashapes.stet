@@ -14,6 +14,7 @@ import ./src/circle { Circle }
 import ./src/filtration { Filtration, edge_has_its_radius, stages_follow_radii, stages_rise }
 import ./src/geometry
 import ./src/islands { EdgeRoles }
+import ./src/joins { an_edge_joins_its_ends, only_edges_join }
 import ./src/lifetimes
 import ./src/radius as radii
 import ./src/shape
@@ -147,6 +148,9 @@ pub fn AlphaShapes.triangles_at(self, radius: Radius) -> List<Triangle> {
 
 // The outlines, holes and stray points at a radius.
 pub fn AlphaShapes.shape_at(self, radius: Radius) -> Shape {
+  claim if @counts_at(radius) returns counts { result.islands.size == counts.islands }
+  claim every island in result.islands { island.keeps_to_its_points() and island.holes.is_sorted() }
+
   shape.at_stage(@filtration, @filtration.stage_at(radius))
 }
 

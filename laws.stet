@@ -84,6 +84,62 @@ pub proof fn an_edge_has_half_its_length_or_waits_for_a_triangle(shapes: AlphaSh
   }
 }
 
+// The next three say that a shape's islands are just the groups of points that its edges connect.
+pub proof fn each_point_is_on_one_island(shapes: AlphaShapes, radius: Radius) {
+  claim if shapes.shape_at(radius) returns drawn {
+    (every point in shapes.points() {
+      any island in drawn.islands { island.points.has(point) }
+    })
+      and every i, island in drawn.islands {
+        island.points.size > 0
+          and island.points.strictly_sorted((a, b) => a < b)
+          and every point in island.points {
+            shapes.points().has(point) and every earlier in drawn.islands[..i] {
+              not earlier.points.has(point) and earlier.points[0] < island.points[0]
+            }
+          }
+      }
+  }
+}
+
+pub proof fn no_edge_leaves_an_island(shapes: AlphaShapes, radius: Radius, at: Size) {
+  claim if shapes.shape_at(radius) returns drawn and shapes.edges_at(radius) returns edges {
+    if edges.get(at) is some(edge) {
+      every island in drawn.islands {
+        island.points.has(edge.ends[0]) == island.points.has(edge.ends[1])
+      }
+    }
+  }
+
+  if shapes.filtration.stage_at(radius) returns stage {
+    arrivals = shapes.filtration.edges.arrived_by(stage)
+    if at < arrivals.size { an_edge_joins_its_ends(shapes.filtration.mesh, arrivals, at) }
+  }
+}
+
+// If no edge leads out of some points, no island is partly among them.
+pub proof fn an_island_is_in_one_piece(shapes: AlphaShapes, radius: Radius, side: [Point]) {
+  claim if shapes.shape_at(radius) returns drawn and shapes.edges_at(radius) returns edges {
+    if every edge in edges { side.has(edge.ends[0]) == side.has(edge.ends[1]) } {
+      every island in drawn.islands {
+        every point in island.points { side.has(point) == side.has(island.points[0]) }
+      }
+    }
+  }
+
+  if shapes.filtration.stage_at(radius) returns stage and shapes.edges_at(radius) returns edges {
+    (mesh, arrivals) = (shapes.filtration.mesh, shapes.filtration.edges.arrived_by(stage))
+    if every edge in edges { side.has(edge.ends[0]) == side.has(edge.ends[1]) } {
+      prove every i, arrival in arrivals { edges[i].ends == mesh.ends(arrival.id) }
+      prove every vertex, point in mesh.points {
+        side.has(mesh.points[joins.least_joined(mesh, arrivals, vertex)]) == side.has(point)
+      } by {
+        only_edges_join(mesh, arrivals, side, vertex)
+      }
+    }
+  }
+}
+
 pub proof fn order_and_repeats_change_nothing(these: [Point], those: [Point]) {
   require every point in these { those.has(point) }
   require every point in those { these.has(point) }

@@ -1,5 +1,6 @@
 // Which vertices some edges join. This is what claims mean by an island, and no code uses it.
 
+import ./geometry { Point }
 import ./mesh { Mesh }
 import ./timeline { Arrival }
 
@@ -66,5 +67,34 @@ pub proof fn one_more_edge(mesh: Mesh, edges: [Arrival], at: Int) {
       v => least_joined(mesh, before, v) == v,
       v => least_joined(mesh, after, v) == v,
     )
+  }
+}
+
+// These two say what `least_joined` means, without its steps. It never parts an edge's ends.
+pub proof fn an_edge_joins_its_ends(mesh: Mesh, edges: [Arrival], at: Int) {
+  require are_edges_of(edges, mesh), 0 <= at < edges.size
+  decreases edges.size
+
+  spec ends = mesh.vertices(edges[at].id)
+  claim least_joined(mesh, edges, ends.0) == least_joined(mesh, edges, ends.1)
+
+  if at < edges.size - 1 { an_edge_joins_its_ends(mesh, edges[..edges.size - 1], at) }
+}
+
+// And if no edge leads out of some points, it doesn't either.
+pub proof fn only_edges_join(mesh: Mesh, edges: [Arrival], side: [Point], vertex: Int) {
+  require are_edges_of(edges, mesh), 0 <= vertex < mesh.points.size
+  require every edge in edges {
+    side.has(mesh.ends(edge.id)[0]) == side.has(mesh.ends(edge.id)[1])
+  }
+
+  decreases edges.size
+  claim side.has(mesh.points[least_joined(mesh, edges, vertex)]) == side.has(mesh.points[vertex])
+
+  if edges.last() is some(last) {
+    (rest, ends) = (edges[..edges.size - 1], mesh.vertices(last.id))
+    only_edges_join(mesh, rest, side, vertex)
+    only_edges_join(mesh, rest, side, ends.0)
+    only_edges_join(mesh, rest, side, ends.1)
   }
 }

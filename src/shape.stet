@@ -1,8 +1,13 @@
 // The shape of one radius, as outlines, holes and stray points.
 
+must only panic explicitly
+
 import graph { UnionFind }
 import ./filtration { Filtration }
 import ./geometry { Point, turns_left }
+import ./joins {
+  an_edge_joins_its_ends, are_edges_of, island_count, least_joined, the_least_is_its_own,
+}
 import ./mesh { HalfEdge, Mesh, Vertex, edge_of, twin }
 import ./timeline { Arrival, Stage }
 
@@ -34,64 +39,184 @@ pub fn Shape.outlines(self) -> List<Ring> {
 pub fn Shape.holes(self) -> List<Ring> { @islands.flat_map(island => island.holes) }
 
 pub fn at_stage(filtration: Filtration, stage: Stage) -> Shape {
+  claim are_joined_by(result.islands, filtration.mesh, filtration.edges.arrived_by(stage))
+  claim every island in result.islands { island.keeps_to_its_points() and island.holes.is_sorted() }
+
   mesh = filtration.mesh
   edges = filtration.edges.arrived_by(stage)
-  island_of = island_numbers(mesh, edges)
-
-  var islands = List<Island>()
-  for vertex, point in mesh.points {
-    if island_of[vertex] == islands.size {
-      islands.push(Island { points: [point], outline: [point], holes: [] })
-    } else {
-      islands[island_of[vertex]].points.push(point)
-    }
-  }
-
+  (bare, island_of) = bare_islands(mesh, edges)
+  spec start = bare
+  var islands = bare
   for shore in shores(mesh, edges, filtration.triangles.arrived_by(stage)) {
-    edit island = islands[island_of[shore[0]]]
+    invariant islands.size == start.size
+    invariant every k, each in islands {
+      each.points == start[k].points and each.keeps_to_its_points()
+    }
+
     ring = from_least(shore).map(vertex => mesh.points[vertex])
+    prove every vertex in shore { start[island_of[shore[0]]].points.has(mesh.points[vertex]) }
+    prove every point in ring { start[island_of[shore[0]]].points.has(point) }
+    edit island = islands[island_of[shore[0]]]
     if is_hole(ring) { island.holes.push(ring) } else { island.outline = ring }
   }
 
-  for edit island in islands { island.holes.sort() }
+  for at in 0..islands.size {
+    invariant islands.size == start.size
+    invariant every k, each in islands {
+      each.points == start[k].points and each.keeps_to_its_points()
+    }
+
+    invariant every k in 0..at { islands[k].holes.is_sorted() }
+
+    islands[at].holes.sort()
+  }
+
   Shape { islands }
 }
 
-// The island of each vertex, numbered in order of their least vertices.
-fn island_numbers(mesh: Mesh, edges: [Arrival]) -> List<Size> {
-  var sets = UnionFind.new(), numbers = List<Size>(), count = 0
-  for edge in edges {
+// Its outline and holes only pass through its own points.
+pub spec fn Island.keeps_to_its_points(self) -> Bool {
+  (every point in @outline { @points.has(point) }) and every hole in @holes {
+    every point in hole { @points.has(point) }
+  }
+}
+
+// Each island has, in order, just the points that the edges join to its first, and none is missing.
+pub spec fn are_joined_by(islands: [Island], mesh: Mesh, edges: [Arrival]) -> Bool {
+  are_edges_of(edges, mesh)
+    and islands.size == island_count(mesh, edges)
+    and are_gathered(islands, mesh, edges, mesh.points.size)
+}
+
+// The same, for the first `count` vertices.
+spec fn are_gathered(islands: [Island], mesh: Mesh, edges: [Arrival], count: Int) -> Bool {
+  require are_edges_of(edges, mesh), 0 <= count <= mesh.points.size
+
+  (every island in islands {
+    island.points.size > 0
+      and island.points.strictly_sorted((a, b) => a < b)
+      and (every point in island.points { mesh.points[..count].has(point) })
+      and every vertex in 0..count {
+        island.points.has(mesh.points[vertex])
+          == (island.points[0] == mesh.points[least_joined(mesh, edges, vertex)])
+      }
+  })
+    and (every j in 0..islands.size {
+      every i in 0..j { islands[i].points[0] < islands[j].points[0] }
+    })
+    and every vertex in 0..count {
+      any island in islands { island.points.has(mesh.points[vertex]) }
+    }
+}
+
+// The islands, as if each were a stray at its least point, and the island of each vertex.
+fn bare_islands(mesh: Mesh, edges: [Arrival]) -> (List<Island>, List<Size>) {
+  proved require are_edges_of(edges, mesh), mesh.points.size <= 1 << 32
+  proved require mesh.points.strictly_sorted((a, b) => a < b)
+  claim are_joined_by(result.0, mesh, edges) and result.1.size == mesh.points.size
+  claim every island in result.0 { island.keeps_to_its_points() }
+  claim every vertex, k in result.1 {
+    k < result.0.size and result.0[k].points[0] == mesh.points[least_joined(mesh, edges, vertex)]
+  }
+
+  var islands = List<Island>(), island_of = List<Size>()
+  for vertex, least in least_vertices(mesh, edges) {
+    invariant island_of.size == vertex and islands.size <= vertex
+    invariant islands.size
+      == range_list(0, vertex).count(each => least_joined(mesh, edges, each) == each)
+    invariant are_gathered(islands, mesh, edges, vertex)
+    invariant every island in islands {
+      island.holes.is_empty() and island.outline == [island.points[0]]
+    }
+
+    invariant every earlier, k in island_of {
+      k < islands.size and islands[k].points[0] == mesh.points[least_joined(mesh, edges, earlier)]
+    }
+
+    proof the_least_is_its_own(mesh, edges, vertex)
+    point = mesh.points[vertex]
+    prove every island in islands {
+      every earlier in island.points { earlier < point }
+    }
+
+    if vertex == least {
+      island_of.push(islands.size)
+      islands.push(Island { points: [point], outline: [point], holes: [] })
+    } else {
+      island_of.push(island_of[least])
+      islands[island_of[least]].points.push(point)
+    }
+
+    prove islands[island_of[vertex]].points.has(point)
+    prove every earlier in 0..vertex + 1 {
+      islands[island_of[earlier]].points.has(mesh.points[earlier])
+    }
+  }
+
+  (islands, island_of)
+}
+
+// The least vertex of each vertex's island.
+fn least_vertices(mesh: Mesh, edges: [Arrival]) -> List<Size> {
+  proved require are_edges_of(edges, mesh), mesh.points.size <= 1 << 32
+  claim result.size == mesh.points.size
+  claim every vertex, least in result { least == least_joined(mesh, edges, vertex) }
+
+  var sets = UnionFind.new()
+  for at, edge in edges {
+    invariant every vertex in 0..mesh.points.size {
+      sets.smallest_in_set(vertex) == least_joined(mesh, edges[..at], vertex)
+    }
+
     (a, b) = mesh.vertices(edge.id)
     _ = sets.union(a, b)
   }
 
-  for vertex, least in sets.labels(mesh.points.size) {
-    if vertex == least {
-      numbers.push(count)
-      count += 1
-    } else {
-      numbers.push(numbers[least])
-    }
-  }
-
-  numbers
+  sets.labels(mesh.points.size)
 }
 
 // Every closed walk that has open space on its right. Each island with an edge has one around it,
 // and one in each of its holes.
 fn shores(mesh: Mesh, edges: [Arrival], triangles: [Arrival]) -> List<List<Vertex>> {
+  proved require are_edges_of(edges, mesh)
+  proved require every triangle in triangles { triangle.id < 2 * mesh.edge_count() }
+  claim every shore in result { shore.size > 0 and is_on_one_island(shore, mesh, edges) }
+
   var has_edge = List.filled(mesh.edge_count(), false)
-  for edge in edges { has_edge[edge.id] = true }
+  for at, edge in edges {
+    invariant has_edge.size == mesh.edge_count() and marks_joined_ends(has_edge, mesh, edges)
+
+    proof an_edge_joins_its_ends(mesh, edges, at)
+    has_edge[edge.id] = true
+  }
 
   var is_unwalked = List.filled_by(2 * has_edge.size, half => has_edge[edge_of(half)])
   for triangle in triangles {
-    for side in mesh.sides(triangle.id) { is_unwalked[twin(side)] = false }
+    invariant only_marks_halves(is_unwalked, has_edge)
+
+    for side in mesh.sides(triangle.id) {
+      invariant only_marks_halves(is_unwalked, has_edge)
+
+      is_unwalked[twin(side)] = false
+    }
   }
 
   var found = List<List<Vertex>>()
   for first in 0..is_unwalked.size {
+    invariant only_marks_halves(is_unwalked, has_edge)
+    invariant every shore in found { shore.size > 0 and is_on_one_island(shore, mesh, edges) }
+
     var shore = List<Vertex>(), half: HalfEdge = first
+    spec least = least_joined(mesh, edges, mesh.origin(first))
     while is_unwalked[half] {
+      invariant only_marks_halves(is_unwalked, has_edge) and mesh.has(half)
+      invariant least_joined(mesh, edges, mesh.origin(half)) == least
+      invariant every vertex in shore {
+        vertex < mesh.points.size and least_joined(mesh, edges, vertex) == least
+      }
+
+      decreases is_unwalked.count(is_left => is_left)
+
       is_unwalked[half] = false
       shore.push(mesh.origin(half))
       half = sharpest_right(mesh, has_edge, half)
@@ -103,16 +228,64 @@ fn shores(mesh: Mesh, edges: [Arrival], triangles: [Arrival]) -> List<List<Verte
   found
 }
 
+spec fn is_on_one_island(shore: [Vertex], mesh: Mesh, edges: [Arrival]) -> Bool {
+  require are_edges_of(edges, mesh)
+
+  every vertex in shore {
+    vertex < mesh.points.size
+      and least_joined(mesh, edges, vertex) == least_joined(mesh, edges, shore[0])
+  }
+}
+
+spec fn marks_joined_ends(has_edge: [Bool], mesh: Mesh, edges: [Arrival]) -> Bool {
+  require are_edges_of(edges, mesh), has_edge.size == mesh.edge_count()
+
+  every id, is_marked in has_edge {
+    spec ends = mesh.vertices(id)
+    if is_marked {
+      least_joined(mesh, edges, ends.0) == least_joined(mesh, edges, ends.1)
+    }
+  }
+}
+
+spec fn only_marks_halves(halves: [Bool], has_edge: [Bool]) -> Bool {
+  halves.size == 2 * has_edge.size and every half, is_marked in halves {
+    if is_marked { has_edge[half / 2] }
+  }
+}
+
 // At a dead end, this is the way back.
 fn sharpest_right(mesh: Mesh, has_edge: [Bool], arriving: HalfEdge) -> HalfEdge {
-  var leaving = mesh.counterclockwise(twin(arriving))
-  while not has_edge[edge_of(leaving)] { leaving = mesh.counterclockwise(leaving) }
+  proved require has_edge.size == mesh.edge_count(), mesh.has(arriving), has_edge[edge_of(arriving)]
+  claim mesh.has(result) and mesh.origin(result) == mesh.origin(twin(arriving))
+
+  back = twin(arriving)
+  var leaving = mesh.counterclockwise(back)
+  spec var passed = List.filled(2 * mesh.edge_count(), false).with_item_at(back, true)
+  while not has_edge[edge_of(leaving)] {
+    // A ring can only come back to where it began, and the way back has an edge.
+    invariant passed.size == 2 * mesh.edge_count() and mesh.has(leaving)
+    invariant mesh.origin(leaving) == mesh.origin(back)
+    invariant passed[mesh.clockwise(leaving)] and (leaving == back or not passed[leaving])
+    invariant every other in 0..passed.size {
+      if passed[other] and other != back { passed[mesh.clockwise(other)] }
+    }
+
+    decreases passed.count(is_passed => not is_passed)
+
+    spec passed = passed.with_item_at(leaving, true)
+    leaving = mesh.counterclockwise(leaving)
+  }
+
   leaving
 }
 
 // Vertices are numbered in the order of their points.
 fn from_least(shore: [Vertex]) -> List<Vertex> {
-  start = shore.find_min_by(vertex => vertex) else panic("a shore has an edge")
+  proved require shore.size > 0
+  claim result.size == shore.size and every vertex in result { shore.has(vertex) }
+
+  start = shore.find_min_by(vertex => vertex) else never
   shore[start..] + shore[..start]
 }
 
