@@ -56,11 +56,20 @@ pub spec fn RadiusRange.has(self, radius: Radius) -> Bool {
 pub type AlphaShapes { filtration: Filtration, roles: EdgeRoles }
   claim @roles.account_for(@filtration.edges) and @roles.come_from(@filtration.edges)
   claim @roles.count_islands(@filtration.mesh, @filtration.edges)
+  claim every stage: Stage {
+    @roles.loops.count_by(stage) >= @filtration.triangles.count_by(stage)
+  }
 
 // Takes any points in any order, and counts a repeated one once. It takes O(n log n) time.
 pub fn AlphaShapes.new(points: [Point]) -> AlphaShapes {
+  claim every point in points { result.points().has(point) }
+  claim every point in result.points() { points.has(point) }
+
   filtration = Filtration.new(in_order(points))
   roles = EdgeRoles.new(filtration.mesh, filtration.edges)
+
+  // This is true of any mesh that lies flat in the plane, but that isn't proved.
+  if not roles.loops.leads(filtration.triangles) { panic("each triangle closes one open hole") }
   AlphaShapes { filtration, roles }
 }
 
@@ -157,6 +166,7 @@ pub fn AlphaShapes.shape_at(self, radius: Radius) -> Shape {
 // This takes O(log n) time, so it suits a sweep over many radii.
 pub fn AlphaShapes.counts_at(self, radius: Radius) -> Counts {
   claim result.islands - result.holes == result.vertices - result.edges + result.triangles
+  claim result.holes >= 0
   claim result.vertices == @points().size
   claim if @edges_at(radius) returns listed { result.edges == listed.size }
   claim if @triangles_at(radius) returns listed { result.triangles == listed.size }

@@ -41,6 +41,16 @@ pub fn Timeline.first_stage_with(self, count: Int) -> Stage? {
   if count <= 0 { 0 } else { @arrivals.get(count - 1)?.stage }
 }
 
+// Whether the other has as many in the end, and never has more before then.
+pub fn Timeline.leads(self, other: Timeline) -> Bool {
+  claim if result {
+    every stage: Stage { @count_by(stage) >= other.count_by(stage) }
+  }
+
+  @arrivals.size == other.arrivals.size
+    and every i, arrival in @arrivals { arrival.stage <= other.arrivals[i].stage }
+}
+
 pub spec fn Timeline.total_by(self, stage: Stage) -> Int {
   @arrivals.count(arrival => arrival.stage <= stage)
 }
