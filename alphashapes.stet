@@ -8,6 +8,11 @@
 
 pub module
 
+// These cover all of src/ too. Each call of `panic` names something that's assumed and not proved.
+must only panic explicitly
+must terminate
+must be proved
+
 part laws
 
 import ./src/circle { Circle }

@@ -1,7 +1,5 @@
 // An edge or a triangle of a mesh, and the circle that it has to itself.
 
-must only panic explicitly
-
 import ./circle { Circle, has_a_radius }
 import ./fraction { Fraction }
 import ./mesh { HalfEdge, Mesh }

@@ -1,7 +1,5 @@
 // The circles that give edges and triangles their radii.
 
-must only panic explicitly
-
 import big { Integer }
 import ./fraction { Fraction }
 import ./geometry { Point, Short, big_cross_at, big_dot_at, cross_at, dot_at }

@@ -2,8 +2,6 @@
 // time on any input. The cuts alternate between x and y, as in Dwyer's version, since square pieces
 // make far fewer doomed edges than thin strips do.
 
-must only panic explicitly
-
 import ./geometry { Point, is_in_circle, turns_left }
 import ./mesh { HalfEdge, Mesh, Vertex, twin }
 
@@ -11,7 +9,6 @@ import ./mesh { HalfEdge, Mesh, Vertex, twin }
 pub fn triangulate(take points: List<Point>) -> Mesh {
   proved require points.strictly_sorted((a, b) => a < b)
   claim result.points == points and result.is_finished()
-  claim terminates
 
   var by_x = List.filled_by(points.size, vertex => Vertex(vertex))
   var by_y = by_x.reversed()

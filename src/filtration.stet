@@ -1,7 +1,5 @@
 // The triangulation, with the stage at which each of its edges and triangles is filled in.
 
-must only panic explicitly
-
 import ./cell { Cell }
 import ./circle { Circle }
 import ./delaunay

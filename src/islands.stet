@@ -1,7 +1,5 @@
 // How the edges, as they arrive, join the points into islands.
 
-must only panic explicitly
-
 import graph { UnionFind }
 import ./joins { are_edges_of, island_count, least_joined, one_more_edge }
 import ./mesh { Mesh }

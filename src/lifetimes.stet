@@ -29,6 +29,8 @@ pub fn Lifetime.length(self) -> F64 {
 }
 
 pub fn longest_first(filtration: Filtration, roles: EdgeRoles) -> List<Lifetime> {
+  proved require roles.come_from(filtration.edges)
+
   var lifetimes = of_islands(filtration, roles.bridges)
   lifetimes.append(of_holes(filtration, roles.loops))
   lifetimes.sort_by(lifetime => -lifetime.length())
@@ -37,21 +39,29 @@ pub fn longest_first(filtration: Filtration, roles: EdgeRoles) -> List<Lifetime>
 
 // From the last to die to the first.
 fn of_islands(filtration: Filtration, bridges: Timeline) -> List<Lifetime> {
+  proved require every bridge in bridges.arrivals { filtration.edges.arrivals.has(bridge) }
+
   points = filtration.mesh.points
   if points.is_empty() { return [] }
 
   var islands = NamedIslands.new(points.size), lifetimes = List<Lifetime>()
   for tied in bridges.arrivals.chunks_by(bridge => bridge.stage) {
+    invariant islands.count() == points.size
+
     // No island grows until all the tied bridges are in, so their order can't pick the survivor.
     var absorbed = List<Vertex>()
     for bridge in tied {
+      invariant islands.count() == points.size and every name in absorbed { name < points.size }
+
       absorbed.push(islands.join(filtration.mesh.vertices(bridge.id)))
     }
 
     death = filtration.radius(tied[0].stage)
     for name in absorbed {
-      (survivor, size) = (islands.name_of(name), islands.size_by_name[name])
-      islands.size_by_name[survivor] += size
+      invariant islands.count() == points.size
+
+      survivor = islands.name_of(name)
+      size = islands.hand_over(name, survivor)
       island = IslandFeature { name: points[name], size, joins: points[survivor] }
       lifetimes.push(Lifetime { feature: :island(island), birth: Radius.zero(), death })
     }
@@ -63,25 +73,52 @@ fn of_islands(filtration: Filtration, bridges: Timeline) -> List<Lifetime> {
   lifetimes
 }
 
-type NamedIslands { sets: UnionFind, name_by_root: List<Vertex>, size_by_name: List<Int> }
+type NamedIslands { sets: UnionFind, name_by_root: List<Vertex>, size_by_name: List<Size> }
+  claim @name_by_root.size == @size_by_name.size <= 1 << 32
+  claim every name in @name_by_root { name < @name_by_root.size }
+  // Each point is counted under one name.
+  claim @size_by_name.sum() == @size_by_name.size
+  claim every method { @name_by_root.size == old @name_by_root.size }
+
+spec fn NamedIslands.count(self) -> Int { @name_by_root.size }
 
 fn NamedIslands.new(count: Size) -> NamedIslands {
+  proved require count <= 1 << 32
+  claim result.count() == count
+
   NamedIslands {
     sets: UnionFind.new(),
     name_by_root: List.filled_by(count, vertex => Vertex(vertex)),
-    size_by_name: List.filled(count, 1),
+    size_by_name: List.filled(count, Size(1)),
   }
 }
 
-fn NamedIslands.name_of(edit self, vertex: Vertex) -> Vertex { @name_by_root[@sets.find(vertex)] }
+fn NamedIslands.name_of(edit self, vertex: Vertex) -> Vertex {
+  proved require vertex < @count()
+  claim result < @count()
+
+  @name_by_root[@sets.find(vertex)]
+}
 
 // Returns the name that's lost.
 fn NamedIslands.join(edit self, bridge: (Vertex, Vertex)) -> Vertex {
+  proved require bridge.0 < @count(), bridge.1 < @count()
+  claim result < @count()
+
   (a, b) = (@name_of(bridge.0), @name_of(bridge.1))
   (kept, lost) = if (-@size_by_name[a], a) < (-@size_by_name[b], b) { (a, b) } else { (b, a) }
   _ = @sets.union(a, b)
   @name_by_root[@sets.find(a)] = kept
   lost
+}
+
+// Counts one name's points under another from now on, and returns how many there were.
+fn NamedIslands.hand_over(edit self, lost: Vertex, kept: Vertex) -> Size {
+  proved require lost < @count(), kept < @count()
+
+  size = replace(edit @size_by_name[lost], 0)
+  @size_by_name[kept] += size
+  size
 }
 
 // The regions that aren't filled in are numbered from the last to be filled to the first, so the
@@ -91,10 +128,15 @@ const outside: Size = 0
 // This runs time backward. Each triangle is then a new hole, and taking away a loop edge merges the
 // regions on its two sides. The one of those that closes sooner is the hole that the edge opened.
 fn of_holes(filtration: Filtration, loops: Timeline) -> List<Lifetime> {
+  proved require every edge in loops.arrivals { filtration.edges.arrivals.has(edge) }
+
   mesh = filtration.mesh
   triangles = filtration.triangles.arrivals
   var region_of = List.filled(2 * mesh.edge_count(), outside)
   for index, triangle in triangles {
+    invariant region_of.size == 2 * mesh.edge_count()
+      and region_of.all(region => region <= triangles.size)
+
     for side in mesh.sides(triangle.id) { region_of[side] = triangles.size - index }
   }
 
@@ -102,7 +144,8 @@ fn of_holes(filtration: Filtration, loops: Timeline) -> List<Lifetime> {
   for edge in reverse loops.arrivals {
     left = regions.find(region_of[half_of(edge.id)])
     right = regions.find(region_of[twin(half_of(edge.id))])
-    if not regions.union(left, right) { panic("a loop in the plane has two sides") }
+    if left == right { panic("a loop in the plane has two sides") }
+    _ = regions.union(left, right)
 
     // A hole that closes at the radius where it opens is in no shape.
     triangle = triangles[triangles.size - max(left, right)]

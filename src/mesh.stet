@@ -3,8 +3,6 @@
 // Edge e has a half-edge for each direction, numbered 2e and 2e + 1. The face of a half-edge is the
 // one on its left.
 
-must only panic explicitly
-
 import ./geometry { Point }
 
 pub type Vertex = Size

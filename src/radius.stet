@@ -27,6 +27,11 @@ pub Radius is Shown {
 pub fn Radius.zero() -> Radius { root_of(Integer.from_int(0), Integer.from_int(1)) }
 
 pub fn Radius.from_int(length: Int) -> Radius fails InvalidRadius {
+  claim fails == (length < 0)
+  claim if succeeds {
+    result.squared().ties_with(Fraction { top: length * length, bottom: 1 })
+  }
+
   if length < 0 { fail InvalidRadius {} }
   root_of(Integer.from_i128(i128(length) * length), Integer.from_int(1))
 }
@@ -40,13 +45,18 @@ pub fn Radius.from_float(length: F64) -> Radius fails InvalidRadius {
 // The radius whose square is numerator / denominator, so `from_square(1, 2)` is half the diagonal
 // of a unit square.
 pub fn Radius.from_square(numerator: Int, denominator: Int = 1) -> Radius fails InvalidRadius {
+  claim fails == (numerator < 0 or denominator <= 0)
+  claim if succeeds {
+    result.squared().ties_with(Fraction { top: numerator, bottom: denominator })
+  }
+
   if numerator < 0 or denominator <= 0 { fail InvalidRadius {} }
   root_of(Integer.from_int(numerator), Integer.from_int(denominator))
 }
 
 // The square root of numerator / denominator.
 pub fn root_of(take numerator: Integer, take denominator: Integer) -> Radius {
-  require numerator.sign() >= 0, denominator.sign() > 0
+  proved require numerator.value() >= 0, denominator.value() > 0
   claim result.squared().top == numerator.value() and result.squared().bottom == denominator.value()
 
   Radius { numerator, denominator }
@@ -74,21 +84,29 @@ pub fn Radius.to_float(self) -> F64 {
   scaled = @times_power_of_two(-scale)
   square = scaled.numerator.divide_to_float(scaled.denominator) else panic("the square is under 4")
 
-  // This can't start too high, since the root of a float's rounded square is that float.
-  var length = square.sqrt().ldexp(scale)
-  while exactly(length).compare(self) < 0 { length = length.nextafter(F64.infinity()) }
-  length
+  // Rounding keeps order, and the root of a float's rounded square is that float. So this is one of
+  // the two floats that the radius lies between.
+  length = square.sqrt().ldexp(scale)
+  if exactly(length).compare(self) < 0 { length.nextafter(F64.infinity()) } else { length }
 }
 
+// A float has 52 binary digits, and a leading 1 that isn't stored unless its exponent is the least.
 fn exactly(length: F64) -> Radius {
-  (fraction, exponent) = length.frexp()
-  digits = fraction.ldexp(53).to_int() else panic("a finite float has 53 binary digits")
+  if length == 0.0 { return Radius.zero() }
+  (exponent, stored) = (Int((length.bits() >> 52) & 0x7ff), Int(length.bits() % (1 << 52)))
+  digits = if exponent == 0 { stored } else { stored + (1 << 52) }
   whole = root_of(Integer.from_i128(i128(digits) * digits), Integer.from_int(1))
-  whole.times_power_of_two(exponent - 53)
+  whole.times_power_of_two(max(exponent, 1) - 1075)
 }
 
 fn Radius.times_power_of_two(self, exponent: Int) -> Radius {
-  root_of(@numerator.shl(max(2 * exponent, 0)), @denominator.shl(max(-2 * exponent, 0)))
+  require -(1 << 54) <= exponent <= 1 << 54
+
+  (up, down) = (max(2 * exponent, 0), max(-2 * exponent, 0))
+  proof power_is_shift(up)
+  proof power_is_shift(down)
+  proof mul_nonnegative(@numerator.value(), big.power(2, up))
+  root_of(@numerator.shl(up), @denominator.shl(down))
 }
 
 fn divided(number: Integer, factor: Integer) -> Integer {

@@ -39,3 +39,20 @@ test "a radius rounds up to the very next float" (numerator: Size, denominator: 
 
 // The nearest float to this root is 1.7320508075688772, which is below it.
 expect "{Radius.from_square(3)}" == "1.7320508075688774"
+
+test "any float is its exact value" {
+  length = each(5e-324, 3e-310, F64.smallest_normal(), 0.1, 1.0, 3.0, F64.max_value())
+  (fraction, exponent) = length.frexp()
+  digits = Integer.from_float(fraction.ldexp(53)) else panic("it's finite")
+  (numerator, denominator) = Radius.from_float(length).square()
+  expect numerator.shl(2400) == digits.pow(2).mul(denominator).shl(2400 + 2 * (exponent - 53))
+}
+
+test "a radius beside a float rounds up to the right one" (length: F64) {
+  if not length.is_finite() or length == 0.0 or length.abs() == F64.max_value() { return }
+  exact = Radius.from_float(length.abs())
+  (numerator, denominator) = (exact.numerator.shl(200), exact.denominator.shl(200))
+  expect root_of(numerator.sub_int(1), denominator).to_float() == length.abs()
+  expect root_of(numerator.add_int(1), denominator).to_float()
+    == length.abs().nextafter(F64.infinity())
+}

@@ -1,7 +1,5 @@
 // Puts many cells in order of their circles' radii.
 
-must only panic explicitly
-
 import ./cell { Cell }
 import ./mesh { Mesh }
 import ./radius { Radius, short_radii_compare }
@@ -134,7 +132,7 @@ fn add_run(edit ranked: List<Ranked>, run: [Estimate], mesh: Mesh, cells: [Cell]
       and rank == (ranked.last()?.rank else 0)
       and rank <= ranked.size
 
-    if at == 0 or next.radius != measured[at - 1].radius { rank += 1 }
+    rank += Int(at == 0 or next.radius != measured[at - 1].radius)
     ranked.push(Ranked { index: next.index, rank })
   }
 

@@ -1,8 +1,6 @@
 // Rough products and quotients of large numbers, for sorting fractions quickly. These are floats in
 // all but name. They're made of integers so that their error can be proved.
 
-must only panic explicitly
-
 import big { Integer }
 import ./fraction { Fraction }
 

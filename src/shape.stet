@@ -1,7 +1,5 @@
 // The shape of one radius, as outlines, holes and stray points.
 
-must only panic explicitly
-
 import graph { UnionFind }
 import ./filtration { Filtration }
 import ./geometry { Point, turns_left }

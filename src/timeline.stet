@@ -1,7 +1,5 @@
 // Things that arrive as the radius grows, and then stay.
 
-must only panic explicitly
-
 // The shape only changes at certain radii. Stage 0 is the bare points, and stage n starts at the
 // nth of those radii, so things that tie in radius have the same stage.
 pub type Stage = Size
