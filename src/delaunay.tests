@@ -27,3 +27,38 @@ test "every face is the outside, or a triangle with an empty circle" (layout: La
 
   expect built.edge_count() == 3 * points.size - 3 - hull_size
 }
+
+test "the longest seam is within its limit" {
+  rails = List.filled_by(600, i => at(1000 * (i / 300), i % 300))
+  expect triangulate(rails).edge_count() == 2 * 600 - 3
+  expect_delaunay(rails)
+}
+
+test "so is the longest search for a tangent" {
+  expect_delaunay(List.filled_by(300, i => at(1 + i * i, -i)).flat_map(p => [p, at(-p.x, p.y)]))
+}
+
+test "thousands of points have a Delaunay triangulation" {
+  expect_delaunay(cloud(each(Layout.scattered, :wide, :nudged), 2000, 1))
+}
+
+// This takes linear time. If no triangle's circle holds the far corner of a neighbor, and the
+// outside is one convex face, then every circle is empty.
+fn expect_delaunay(given: [Point]) {
+  var points = given.sorted()
+  points.dedup()
+  built = triangulate(points)
+
+  var hull_size = 0
+  for half in 0..2 * built.edge_count() {
+    ([a, b, c], [_, _, far]) = (built.corners(half), built.corners(twin(half)))
+    if turns_left(a, b, c) {
+      expect built.next(built.sides(half)[2]) == half
+      expect not (turns_left(b, a, far) and is_in_circle(far, a, b, c))
+    } else {
+      hull_size += 1
+    }
+  }
+
+  expect built.edge_count() == 3 * points.size - 3 - hull_size
+}

@@ -29,6 +29,11 @@ test "an acute triangle has three islands, and then a brief hole" {
   ]
 }
 
+test "a length is death minus birth, and the last island's is infinite" {
+  expect AlphaShapes([at(0, 0), at(6, 0), at(3, 4)]).lifetimes().map(life => life.length())
+    == [F64.infinity(), 2.5, 2.5, 0.125]
+}
+
 test "a right or obtuse triangle never has a hole" {
   expect holes(AlphaShapes([at(0, 0), at(6, 0), at(3, each(1..=3))])) == []
 }
@@ -95,4 +100,25 @@ fn is_island_after(life: Lifetime, name: Point, now: Fraction) -> Bool {
   life.feature is :island(found)
     and found.name == name
     and (life.death.map(death => now.is_below(squared(death))) else true)
+}
+
+test "the living features are those of the shape and the counts, at every radius" {
+  shapes = AlphaShapes(cloud(each(Layout.all), 60, each(0..2)))
+  lifetimes = shapes.lifetimes()
+  for radius in shapes.radii() {
+    (shape, counts) = (shapes.shape_at(radius), shapes.counts_at(radius))
+    var islands = List<Point>(), openings = List<[Point; 2]>()
+    for life in lifetimes {
+      if life.birth.compare(radius) > 0 { continue }
+      if life.death is some(death) and death.compare(radius) <= 0 { continue }
+      match life.feature {
+        :island(found) => islands.push(found.name)
+        :hole(found) => openings.push(found.opened_by)
+      }
+    }
+
+    expect islands.size == counts.islands and openings.size == counts.holes
+    expect shape.holes().size == counts.holes
+    for each in shape.islands { expect islands.count(name => each.points.has(name)) == 1 }
+  }
 }

@@ -24,6 +24,15 @@ test "mirroring or turning the points changes no count" {
   expect history(AlphaShapes(points.map(point => at(point.y, -1 - point.x)))) == expected
 }
 
+// The ties are the same, but their rough keys are rounded, and may need big integers.
+test "magnifying the points changes no count" {
+  (points, scale) =
+    (cloud(each(Layout.crowded, :rings), 60, 1), each(3_000_017, 7.pow(12), 3.pow(36)))
+  magnified = points.map(point => at(point.x * scale + 5, point.y * scale - 9))
+  expect history(AlphaShapes(magnified)).map(step => step.1)
+    == history(AlphaShapes(points)).map(step => step.1)
+}
+
 fn history(shapes: AlphaShapes) -> List<(Radius, Counts)> {
   shapes.radii().map(radius => (radius, shapes.counts_at(radius)))
 }
