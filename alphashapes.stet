@@ -127,7 +127,6 @@ pub fn AlphaShapes.radii(self) -> List<Radius> {
     found.push(@filtration.radius(stage))
   }
 
-  proof stages_rise(@filtration)
   found
 }
 

@@ -54,16 +54,12 @@ pub proof fn has_a_radius(circle: Circle) {
     product_is_in_range(dot_at(a, b, b), dot_at(b, c, c), dot_at(c, a, a))
     area = max(cross_at(a, b, c), -cross_at(a, b, c))
     product_is_in_range(area, area, 4)
-    prove circle.squared().bottom == area * area * 4
   }
 }
 
 proof fn product_is_in_range(x: Int, y: Int, z: Int) {
   require 0 < x <= 1 << 130, 0 < y <= 1 << 130, 0 < z <= 1 << 130
   claim 0 < x * y * z <= 1 << 390
-
-  product_grows(x, y, 1 << 130, 1 << 130)
-  product_grows(x * y, z, 1 << 260, 1 << 130)
 }
 
 // The radius squared, roughly. Every subtraction is exact, so even a sliver loses no digits.
@@ -90,7 +86,6 @@ pub fn Circle.key(self) -> Key {
         product_is_near(ab.times(bc), ab, x, 1, bc, y)
         product_is_near(top, ab.times(bc), x * y, 6, ca, z)
         product_is_near(bottom, four_areas, area, 1, four_areas, area)
-        prove @squared().bottom == area * area
         quotient_is_near(key, top, bottom, @squared())
       }
 

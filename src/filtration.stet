@@ -42,7 +42,6 @@ pub fn Filtration.new(take points: List<Point>) -> Filtration {
   var edges = Timeline.new(), triangles = Timeline.new(), witnesses = List<Cell>()
   var has_arrived = List.filled(mesh.edge_count(), false)
   for at, ranked in ranking {
-    invariant has_arrived.size == mesh.edge_count()
     invariant if at == 0 {
       witnesses.is_empty()
     } else {
@@ -50,27 +49,20 @@ pub fn Filtration.new(take points: List<Point>) -> Filtration {
         and starts(cells[ranking[at - 1].index], witnesses.size, mesh, witnesses)
     }
 
+    // What has arrived so far keeps the claims of a Filtration.
     invariant are_rising(mesh, witnesses)
     invariant triangles_are_on_time(triangles, mesh, witnesses)
     invariant edges_are_on_time(edges, triangles, mesh, witnesses)
 
     (cell, stage) = (cells[ranked.index], ranked.rank)
     if stage > witnesses.size { witnesses.push(cell) }
-    prove stage == witnesses.size and starts(cell, stage, mesh, witnesses)
-    prove are_rising(mesh, witnesses)
-    prove triangles_are_on_time(triangles, mesh, witnesses)
-    prove edges_are_on_time(edges, triangles, mesh, witnesses)
     match cell {
       :edge(half) => add_if_new(edit edges, edit has_arrived, Arrival { stage, id: edge_of(half) })
       :triangle(id) => {
         triangles.push(Arrival { stage, id })
-        prove triangles_are_on_time(triangles, mesh, witnesses)
 
         // An edge with a point in its own circle arrives with the first of its triangles.
         for side in mesh.sides(id) {
-          invariant has_arrived.size == mesh.edge_count()
-          invariant edges_are_on_time(edges, triangles, mesh, witnesses)
-
           add_if_new(edit edges, edit has_arrived, Arrival { stage, id: edge_of(side) })
         }
       }
@@ -115,7 +107,6 @@ pub fn Filtration.stage_at(self, radius: Radius) -> Stage {
     if @radius(middle).compare(radius) <= 0 { low = middle } else { high = middle - 1 }
   }
 
-  proof stages_rise(self)
   low
 }
 
@@ -124,10 +115,6 @@ pub proof fn stages_follow_radii(filtration: Filtration, smaller: Radius, larger
 
   claim if filtration.stage_at(smaller) returns before {
     if filtration.stage_at(larger) returns after { before <= after }
-  }
-
-  if filtration.stage_at(smaller) returns before {
-    order_is_transitive(filtration.squared_at(before), smaller.squared(), larger.squared())
   }
 }
 
@@ -139,7 +126,6 @@ pub proof fn edge_has_its_radius(filtration: Filtration, edge: Arrival) {
     or any triangle in filtration.triangles.arrivals { triangle.stage == edge.stage }
 
   own = Cell.edge(half_of(edge.id))
-  prove own.circle(filtration.mesh).squared() == Circle.across(ends[0], ends[1]).squared()
   prove if own.is_in(filtration.mesh) {
     own.squared(filtration.mesh) == own.circle(filtration.mesh).squared()
   }

@@ -22,13 +22,6 @@ pub fn EdgeRoles.new(mesh: Mesh, edges: Timeline) -> EdgeRoles {
       islands.smallest_in_set(vertex) == least_joined(mesh, done, vertex)
     }
 
-    invariant every bridge in bridges.arrivals { done.has(bridge) }
-    invariant every other in loops.arrivals { done.has(other) }
-    invariant every stage: Stage {
-      bridges.total_by(stage) + loops.total_by(stage) == min(at, edges.count_by(stage))
-    }
-
-    invariant mesh.points.size - bridges.arrivals.size == island_count(mesh, done)
     invariant every stage: Stage {
       mesh.points.size - bridges.total_by(stage)
         == island_count(mesh, edges.arrivals[..min(at, edges.count_by(stage))])

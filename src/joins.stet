@@ -51,8 +51,6 @@ pub proof fn one_more_edge(mesh: Mesh, edges: [Arrival], at: Int) {
   claim island_count(mesh, after) == island_count(mesh, before) - Int(a != b)
 
   the_least_is_its_own(mesh, before, ends.0)
-  the_least_is_its_own(mesh, before, ends.1)
-  prove after[..at] == before
   vertices = range_list(0, mesh.points.size)
   if a == b {
     count_same(

@@ -46,8 +46,6 @@ fn of_islands(filtration: Filtration, bridges: Timeline) -> List<Lifetime> {
 
   var islands = NamedIslands.new(points.size), lifetimes = List<Lifetime>()
   for tied in bridges.arrivals.chunks_by(bridge => bridge.stage) {
-    invariant islands.count() == points.size
-
     // No island grows until all the tied bridges are in, so their order can't pick the survivor.
     var absorbed = List<Vertex>()
     for bridge in tied {
@@ -58,8 +56,6 @@ fn of_islands(filtration: Filtration, bridges: Timeline) -> List<Lifetime> {
 
     death = filtration.radius(tied[0].stage)
     for name in absorbed {
-      invariant islands.count() == points.size
-
       survivor = islands.name_of(name)
       size = islands.hand_over(name, survivor)
       island = IslandFeature { name: points[name], size, joins: points[survivor] }

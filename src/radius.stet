@@ -103,9 +103,6 @@ fn Radius.times_power_of_two(self, exponent: Int) -> Radius {
   require -(1 << 54) <= exponent <= 1 << 54
 
   (up, down) = (max(2 * exponent, 0), max(-2 * exponent, 0))
-  proof power_is_shift(up)
-  proof power_is_shift(down)
-  proof mul_nonnegative(@numerator.value(), big.power(2, up))
   root_of(@numerator.shl(up), @denominator.shl(down))
 }
 
@@ -139,7 +136,6 @@ proof fn has_few_limbs(number: Integer) {
   require 0 <= number.value() < 1 << 448
   claim number.magnitude.limbs.size <= 8
 
-  power_is_shift(448)
   big.bit_size_at_most(number.value(), 448)
   prove number.magnitude.bit_length() <= 448
 }

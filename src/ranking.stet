@@ -41,6 +41,7 @@ pub fn rank_by_radius(mesh: Mesh, cells: [Cell]) -> List<Ranked> {
       any entry in ranked { entry.index == estimates[k].index }
     }
 
+    // What's ranked is in order, and smaller than all that's left.
     invariant is_ranking(ranked, mesh, cells)
     invariant if ranked.last() is some(last) {
       every k in ranked.size..cells.size {
@@ -91,7 +92,6 @@ fn in_rough_order(mesh: Mesh, cells: [Cell]) -> List<Estimate> {
     estimates.push(Estimate { index, key: cell.circle(mesh).key() })
   }
 
-  prove every index in 0..cells.size { estimates[index].index == index }
   estimates.sort_by_int(estimate => estimate.key)
   estimates
 }
@@ -118,7 +118,6 @@ fn add_run(edit ranked: List<Ranked>, run: [Estimate], mesh: Mesh, cells: [Cell]
   }
 
   var rank = ranked.last()?.rank else 0
-  prove rank <= ranked.size
   if run is [only] {
     ranked.push(Ranked { index: only.index, rank: rank + 1 })
     return
@@ -135,8 +134,6 @@ fn add_run(edit ranked: List<Ranked>, run: [Estimate], mesh: Mesh, cells: [Cell]
     rank += Int(at == 0 or next.radius != measured[at - 1].radius)
     ranked.push(Ranked { index: next.index, rank })
   }
-
-  prove every k, next in measured { ranked[start + k].index == next.index }
 }
 
 fn in_exact_order(run: [Estimate], mesh: Mesh, cells: [Cell]) -> List<Measured> {
@@ -167,7 +164,6 @@ fn in_exact_order(run: [Estimate], mesh: Mesh, cells: [Cell]) -> List<Measured> 
     measured.push(Measured { index: each.index, radius: cells[each.index].circle(mesh).radius() })
   }
 
-  prove every i, each in run { measured[i].index == each.index }
   prove every a in measured {
     every b in measured { a.radius.compare(b.radius) returns _ }
   } by {

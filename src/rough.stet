@@ -77,7 +77,6 @@ pub proof fn product_is_near(product: Rough, a: Rough, x: Int, slack: Int, b: Ro
   (p, q) = (1 << a.exponent, 1 << b.exponent)
   product_grows(a.digits * p, b.digits * q, x * (1 << 60), y * (1 << 60))
   product_grows(x * (1 << 60), y * (1 << 60), (a.digits + slack) * p, (b.digits + 1) * q)
-  prove (a.digits + slack) * (b.digits + 1) <= a.digits * b.digits + (slack + 1) * (1 << 60)
   mul_monotonic(
     (a.digits + slack) * (b.digits + 1),
     a.digits * b.digits + (slack + 1) * (1 << 60),
@@ -141,9 +140,6 @@ pub proof fn quotient_is_near(key: Key, a: Rough, b: Rough, exact: Fraction) {
   (digits, scale) = (digits_of(key), scale_of(key))
   (top, bottom) = (a.digits * (1 << a.exponent), b.digits * (1 << b.exponent))
   mul_monotonic(1 << 59, a.digits, 1 << a.exponent)
-  mul_monotonic(1 << 59, b.digits, 1 << b.exponent)
-  prove top <= exact.top * (1 << 60) and exact.top * (1 << 115) <= top * ((1 << 55) + 1)
-  prove bottom <= exact.bottom * (1 << 60) and exact.bottom * (1 << 115) <= bottom * ((1 << 55) + 1)
   mul_monotonic(exact.bottom * (1 << 115), bottom * ((1 << 55) + 1), (digits - 1) * scale)
   mul_monotonic(bottom, exact.bottom * (1 << 60), (digits + 2) * scale)
   mul_monotonic(digits, 2 * unit, scale * bottom)
@@ -159,13 +155,8 @@ pub proof fn distant_keys_are_in_order(low: Key, lesser: Fraction, high: Key, gr
   (above, below) = ((digits_of(low) + 2) * scale_of(low), (digits_of(high) - 1) * scale_of(high))
   steps = high / unit - low / unit
   shift_of_sum(low / unit, steps)
-  prove digits_of(low) + 2 <= (digits_of(high) - 1) * (1 << steps) by {
-    cases steps == 0, steps == 1
-  }
+  prove digits_of(low) + 2 <= (digits_of(high) - 1) * (1 << steps)
 
-  mul_monotonic(digits_of(low) + 2, (digits_of(high) - 1) * (1 << steps), scale_of(low))
-  prove above <= below
   mul_monotonic(above, below, lesser.bottom * greater.bottom)
   mul_monotonic(below * greater.bottom, greater.top * (1 << (bias + 49)), lesser.bottom)
-  mul_monotonic(lesser.top * (1 << (bias + 49)) + 1, above * lesser.bottom, greater.bottom)
 }

@@ -146,9 +146,6 @@ fn bare_islands(mesh: Mesh, edges: [Arrival]) -> (List<Island>, List<Size>) {
     }
 
     prove islands[island_of[vertex]].points.has(point)
-    prove every earlier in 0..vertex + 1 {
-      islands[island_of[earlier]].points.has(mesh.points[earlier])
-    }
   }
 
   (islands, island_of)
@@ -192,22 +189,16 @@ fn shores(mesh: Mesh, edges: [Arrival], triangles: [Arrival]) -> List<List<Verte
   for triangle in triangles {
     invariant only_marks_halves(is_unwalked, has_edge)
 
-    for side in mesh.sides(triangle.id) {
-      invariant only_marks_halves(is_unwalked, has_edge)
-
-      is_unwalked[twin(side)] = false
-    }
+    for side in mesh.sides(triangle.id) { is_unwalked[twin(side)] = false }
   }
 
   var found = List<List<Vertex>>()
   for first in 0..is_unwalked.size {
     invariant only_marks_halves(is_unwalked, has_edge)
-    invariant every shore in found { shore.size > 0 and is_on_one_island(shore, mesh, edges) }
 
     var shore = List<Vertex>(), half: HalfEdge = first
     spec least = least_joined(mesh, edges, mesh.origin(first))
     while is_unwalked[half] {
-      invariant only_marks_halves(is_unwalked, has_edge) and mesh.has(half)
       invariant least_joined(mesh, edges, mesh.origin(half)) == least
       invariant every vertex in shore {
         vertex < mesh.points.size and least_joined(mesh, edges, vertex) == least
@@ -263,7 +254,6 @@ fn sharpest_right(mesh: Mesh, has_edge: [Bool], arriving: HalfEdge) -> HalfEdge 
   while not has_edge[edge_of(leaving)] {
     // A ring can only come back to where it began, and the way back has an edge.
     invariant passed.size == 2 * mesh.edge_count() and mesh.has(leaving)
-    invariant mesh.origin(leaving) == mesh.origin(back)
     invariant passed[mesh.clockwise(leaving)] and (leaving == back or not passed[leaving])
     invariant every other in 0..passed.size {
       if passed[other] and other != back { passed[mesh.clockwise(other)] }
