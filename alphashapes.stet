@@ -17,6 +17,7 @@ part laws
 
 import ./src/circle { Circle }
 import ./src/filtration { Filtration, edge_has_its_radius, stages_follow_radii, stages_rise }
+import ./src/fraction
 import ./src/geometry
 import ./src/islands { EdgeRoles }
 import ./src/joins { an_edge_joins_its_ends, only_edges_join }
@@ -24,7 +25,6 @@ import ./src/lifetimes
 import ./src/radius as radii
 import ./src/shape
 import ./src/timeline { Arrival, Stage }
-import ./src/fraction
 
 pub type Point = geometry.Point
 pub type Radius = radii.Radius
@@ -161,6 +161,7 @@ pub fn AlphaShapes.triangles_at(self, radius: Radius) -> List<Triangle> {
 
 // The outlines, holes and stray points at a radius.
 pub fn AlphaShapes.shape_at(self, radius: Radius) -> Shape {
+  // laws.stet says which points each island has.
   claim if @counts_at(radius) returns counts { result.islands.size == counts.islands }
   claim every island in result.islands { island.keeps_to_its_points() and island.holes.is_sorted() }
 

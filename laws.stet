@@ -1,4 +1,4 @@
-// The rules that compare one call with another. This file is only here for its proofs.
+// The rules that relate one call to another. This file is only here for its proofs.
 
 part of alphashapes
 

@@ -9,24 +9,6 @@ import ./rough { Key, Rough, is_key_of, product_is_near, quotient_is_near }
 // A circle across a diameter, or through three points that aren't on a line.
 pub type Circle = across(Point, Point) | through(Point, Point, Point)
 
-pub spec fn Circle.is_proper(self) -> Bool {
-  match self {
-    :across(a, b) => a != b
-    :through(a, b, c) => cross_at(a, b, c) != 0
-  }
-}
-
-// The radius squared, by the textbook formulas.
-pub spec fn Circle.squared(self) -> Fraction {
-  match self {
-    :across(a, b) => Fraction { top: dot_at(a, b, b), bottom: 4 }
-    :through(a, b, c) => Fraction {
-      top: dot_at(a, b, b) * dot_at(b, c, c) * dot_at(c, a, a),
-      bottom: max(4 * cross_at(a, b, c) * cross_at(a, b, c), 1),
-    }
-  }
-}
-
 pub fn Circle.radius(self) -> Radius {
   proved require @is_proper()
   claim result.squared() == @squared()
@@ -42,24 +24,6 @@ pub fn Circle.radius(self) -> Radius {
       root_of(sides, four_areas.mul(four_areas))
     }
   }
-}
-
-pub proof fn has_a_radius(circle: Circle) {
-  require circle.is_proper()
-  claim Fraction.zero().is_below(circle.squared()) and circle.squared().top > 0
-  claim circle.squared().is_short()
-
-  if circle is :through(a, b, c) {
-    prove a != b and b != c and c != a
-    product_is_in_range(dot_at(a, b, b), dot_at(b, c, c), dot_at(c, a, a))
-    area = max(cross_at(a, b, c), -cross_at(a, b, c))
-    product_is_in_range(area, area, 4)
-  }
-}
-
-proof fn product_is_in_range(x: Int, y: Int, z: Int) {
-  require 0 < x <= 1 << 130, 0 < y <= 1 << 130, 0 < z <= 1 << 130
-  claim 0 < x * y * z <= 1 << 390
 }
 
 // The radius squared, roughly. Every subtraction is exact, so even a sliver loses no digits.
@@ -111,4 +75,43 @@ fn rough_four_areas(a: Point, b: Point, c: Point) -> Rough {
   }
 
   Rough.of_big(big_cross_at(a, b, c).abs().mul_int(2))
+}
+
+// The rest is only for claims.
+
+pub spec fn Circle.is_proper(self) -> Bool {
+  match self {
+    :across(a, b) => a != b
+    :through(a, b, c) => cross_at(a, b, c) != 0
+  }
+}
+
+// The radius squared, by the textbook formulas.
+pub spec fn Circle.squared(self) -> Fraction {
+  match self {
+    :across(a, b) => Fraction { top: dot_at(a, b, b), bottom: 4 }
+    :through(a, b, c) => Fraction {
+      top: dot_at(a, b, b) * dot_at(b, c, c) * dot_at(c, a, a),
+      bottom: max(4 * cross_at(a, b, c) * cross_at(a, b, c), 1),
+    }
+  }
+}
+
+// The radius isn't zero, and its square's digits are few enough to compare.
+pub proof fn has_a_radius(circle: Circle) {
+  require circle.is_proper()
+  claim Fraction.zero().is_below(circle.squared()) and circle.squared().top > 0
+  claim circle.squared().is_short()
+
+  if circle is :through(a, b, c) {
+    prove a != b and b != c and c != a
+    product_is_in_range(dot_at(a, b, b), dot_at(b, c, c), dot_at(c, a, a))
+    area = max(cross_at(a, b, c), -cross_at(a, b, c))
+    product_is_in_range(area, area, 4)
+  }
+}
+
+proof fn product_is_in_range(x: Int, y: Int, z: Int) {
+  require 0 < x <= 1 << 130, 0 < y <= 1 << 130, 0 < z <= 1 << 130
+  claim 0 < x * y * z <= 1 << 390
 }

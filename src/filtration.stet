@@ -110,35 +110,6 @@ pub fn Filtration.stage_at(self, radius: Radius) -> Stage {
   low
 }
 
-pub proof fn stages_follow_radii(filtration: Filtration, smaller: Radius, larger: Radius) {
-  require smaller.is_at_most(larger)
-
-  claim if filtration.stage_at(smaller) returns before {
-    if filtration.stage_at(larger) returns after { before <= after }
-  }
-}
-
-pub proof fn edge_has_its_radius(filtration: Filtration, edge: Arrival) {
-  require filtration.edges.arrivals.has(edge)
-
-  spec ends = filtration.mesh.ends(edge.id)
-  claim filtration.squared_at(edge.stage).ties_with(Circle.across(ends[0], ends[1]).squared())
-    or any triangle in filtration.triangles.arrivals { triangle.stage == edge.stage }
-
-  own = Cell.edge(half_of(edge.id))
-  prove if own.is_in(filtration.mesh) {
-    own.squared(filtration.mesh) == own.circle(filtration.mesh).squared()
-  }
-}
-
-pub proof fn stages_rise(filtration: Filtration) {
-  claim every later in 0..=filtration.last_stage() {
-    every earlier in 0..later {
-      filtration.squared_at(earlier).is_below(filtration.squared_at(later))
-    }
-  }
-}
-
 // These are the cells that are filled in at the radius of their own circle, when the disks of their
 // corners meet at its center. Every Delaunay triangle is one.
 fn cells_with_empty_circles(mesh: Mesh) -> List<Cell> {
@@ -164,6 +135,8 @@ fn cells_with_empty_circles(mesh: Mesh) -> List<Cell> {
 
   cells
 }
+
+// The rest is only for claims.
 
 // The square of the radius at which a stage starts.
 pub spec fn Filtration.squared_at(self, stage: Stage) -> Fraction {
@@ -218,4 +191,33 @@ spec fn arrives_with(edge: Arrival, triangle: Arrival, mesh: Mesh) -> Bool {
   edge.stage == triangle.stage
     and triangle.id < 2 * mesh.edge_count()
     and any side in mesh.sides(triangle.id) { edge_of(side) == edge.id }
+}
+
+pub proof fn stages_follow_radii(filtration: Filtration, smaller: Radius, larger: Radius) {
+  require smaller.is_at_most(larger)
+
+  claim if filtration.stage_at(smaller) returns before {
+    if filtration.stage_at(larger) returns after { before <= after }
+  }
+}
+
+pub proof fn edge_has_its_radius(filtration: Filtration, edge: Arrival) {
+  require filtration.edges.arrivals.has(edge)
+
+  spec ends = filtration.mesh.ends(edge.id)
+  claim filtration.squared_at(edge.stage).ties_with(Circle.across(ends[0], ends[1]).squared())
+    or any triangle in filtration.triangles.arrivals { triangle.stage == edge.stage }
+
+  own = Cell.edge(half_of(edge.id))
+  prove if own.is_in(filtration.mesh) {
+    own.squared(filtration.mesh) == own.circle(filtration.mesh).squared()
+  }
+}
+
+pub proof fn stages_rise(filtration: Filtration) {
+  claim every later in 0..=filtration.last_stage() {
+    every earlier in 0..later {
+      filtration.squared_at(earlier).is_below(filtration.squared_at(later))
+    }
+  }
 }

@@ -3,7 +3,6 @@
 
 import big { Integer }
 import ./fraction { Fraction }
-import ./rough { power_is_shift }
 
 // The fraction isn't reduced, since that costs far more than making or comparing it.
 pub type Radius { numerator: Integer, denominator: Integer }

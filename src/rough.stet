@@ -10,11 +10,6 @@ type Exponent = Int where 1 <= it <= 1000
 // A positive number, rounded down to its first 60 binary digits. The exponent is how many it has.
 pub type Rough { digits: Digits, pub readonly exponent: Exponent }
 
-// Whether rounding has taken at most `slack` from the last digit of a number.
-pub spec fn Rough.is_near(self, number: Int, slack: Int) -> Bool {
-  @digits * (1 << @exponent) <= number * (1 << 60) <= (@digits + slack) * (1 << @exponent)
-}
-
 pub fn Rough.of(number: Int) -> Rough {
   proved require number > 0
   claim result.is_near(number, 1) and result.exponent <= 63
@@ -45,11 +40,6 @@ pub fn Rough.of_big(number: Integer) -> Rough {
   Rough { digits: digits.to_int() else never, exponent }
 }
 
-pub proof fn power_is_shift(exponent: Int) {
-  require exponent >= 0
-  claim big.power(2, exponent) == 1 << exponent
-}
-
 pub fn Rough.times(self, other: Rough) -> Rough {
   proved require @exponent + other.exponent <= 1000
   claim result.exponent <= @exponent + other.exponent
@@ -61,27 +51,6 @@ pub fn Rough.times(self, other: Rough) -> Rough {
   } else {
     Rough { digits: Int(product >> 59), exponent: exponent - 1 }
   }
-}
-
-pub spec fn Rough.is_product(self, a: Rough, b: Rough) -> Bool {
-  @exponent == a.exponent + b.exponent and @digits == a.digits * b.digits / (1 << 60)
-    or @exponent == a.exponent + b.exponent - 1 and @digits == a.digits * b.digits / (1 << 59)
-}
-
-pub proof fn product_is_near(product: Rough, a: Rough, x: Int, slack: Int, b: Rough, y: Int) {
-  require 0 <= slack <= 1000, product.is_product(a, b), a.is_near(x, slack), b.is_near(y, 1)
-  claim product.is_near(x * y, 2 * slack + 4)
-
-  shift_of_sum(a.exponent, b.exponent)
-  shift_of_sum(a.exponent + b.exponent - 1, 1)
-  (p, q) = (1 << a.exponent, 1 << b.exponent)
-  product_grows(a.digits * p, b.digits * q, x * (1 << 60), y * (1 << 60))
-  product_grows(x * (1 << 60), y * (1 << 60), (a.digits + slack) * p, (b.digits + 1) * q)
-  mul_monotonic(
-    (a.digits + slack) * (b.digits + 1),
-    a.digits * b.digits + (slack + 1) * (1 << 60),
-    p * q,
-  )
 }
 
 // A rough quotient, packed as a float is: its exponent plus `bias`, and then the 48 binary digits
@@ -113,6 +82,22 @@ pub fn Rough.over(self, divisor: Rough) -> Key {
   if digits < 2 * unit { exponent * unit + digits - unit } else { exponent * unit + digits / 2 }
 }
 
+// Keys that are no further apart than this may be in the wrong order, or differ for a tie.
+// `distant_keys_are_in_order` proves that no others do.
+pub const doubtful_gap = 3
+
+// The rest is only for claims.
+
+// Whether rounding has taken at most `slack` from the last digit of a number.
+pub spec fn Rough.is_near(self, number: Int, slack: Int) -> Bool {
+  @digits * (1 << @exponent) <= number * (1 << 60) <= (@digits + slack) * (1 << @exponent)
+}
+
+pub spec fn Rough.is_product(self, a: Rough, b: Rough) -> Bool {
+  @exponent == a.exponent + b.exponent and @digits == a.digits * b.digits / (1 << 60)
+    or @exponent == a.exponent + b.exponent - 1 and @digits == a.digits * b.digits / (1 << 59)
+}
+
 spec fn digits_of(key: Key) -> Int { unit + key % unit }
 spec fn scale_of(key: Key) -> Int { 1 << (key / unit) }
 
@@ -126,11 +111,33 @@ spec fn is_scaled_quotient(digits: Int, scale: Int, a: Rough, b: Rough) -> Bool 
     < (digits + 1) * scale * (b.digits * (1 << b.exponent))
 }
 
-// Whether a fraction is less than two last digits from a key.
+// Whether a fraction is at most one below a key, and less than two above it, in the key's last
+// digit.
 pub spec fn is_key_of(key: Key, exact: Fraction) -> Bool {
   (digits_of(key) - 1) * scale_of(key) * exact.bottom
     <= exact.top * (1 << (bias + 49))
     < (digits_of(key) + 2) * scale_of(key) * exact.bottom
+}
+
+proof fn power_is_shift(exponent: Int) {
+  require exponent >= 0
+  claim big.power(2, exponent) == 1 << exponent
+}
+
+pub proof fn product_is_near(product: Rough, a: Rough, x: Int, slack: Int, b: Rough, y: Int) {
+  require 0 <= slack <= 1000, product.is_product(a, b), a.is_near(x, slack), b.is_near(y, 1)
+  claim product.is_near(x * y, 2 * slack + 4)
+
+  shift_of_sum(a.exponent, b.exponent)
+  shift_of_sum(a.exponent + b.exponent - 1, 1)
+  (p, q) = (1 << a.exponent, 1 << b.exponent)
+  product_grows(a.digits * p, b.digits * q, x * (1 << 60), y * (1 << 60))
+  product_grows(x * (1 << 60), y * (1 << 60), (a.digits + slack) * p, (b.digits + 1) * q)
+  mul_monotonic(
+    (a.digits + slack) * (b.digits + 1),
+    a.digits * b.digits + (slack + 1) * (1 << 60),
+    p * q,
+  )
 }
 
 pub proof fn quotient_is_near(key: Key, a: Rough, b: Rough, exact: Fraction) {
@@ -144,9 +151,6 @@ pub proof fn quotient_is_near(key: Key, a: Rough, b: Rough, exact: Fraction) {
   mul_monotonic(bottom, exact.bottom * (1 << 60), (digits + 2) * scale)
   mul_monotonic(digits, 2 * unit, scale * bottom)
 }
-
-// Keys that are no further apart than this may be in the wrong order, or differ for a tie.
-pub const doubtful_gap = 3
 
 pub proof fn distant_keys_are_in_order(low: Key, lesser: Fraction, high: Key, greater: Fraction) {
   require is_key_of(low, lesser), is_key_of(high, greater), high - low > doubtful_gap

@@ -72,41 +72,6 @@ pub fn at_stage(filtration: Filtration, stage: Stage) -> Shape {
   Shape { islands }
 }
 
-// Its outline and holes only pass through its own points.
-pub spec fn Island.keeps_to_its_points(self) -> Bool {
-  (every point in @outline { @points.has(point) }) and every hole in @holes {
-    every point in hole { @points.has(point) }
-  }
-}
-
-// Each island has, in order, just the points that the edges join to its first, and none is missing.
-pub spec fn are_joined_by(islands: [Island], mesh: Mesh, edges: [Arrival]) -> Bool {
-  are_edges_of(edges, mesh)
-    and islands.size == island_count(mesh, edges)
-    and are_gathered(islands, mesh, edges, mesh.points.size)
-}
-
-// The same, for the first `count` vertices.
-spec fn are_gathered(islands: [Island], mesh: Mesh, edges: [Arrival], count: Int) -> Bool {
-  require are_edges_of(edges, mesh), 0 <= count <= mesh.points.size
-
-  (every island in islands {
-    island.points.size > 0
-      and island.points.strictly_sorted((a, b) => a < b)
-      and (every point in island.points { mesh.points[..count].has(point) })
-      and every vertex in 0..count {
-        island.points.has(mesh.points[vertex])
-          == (island.points[0] == mesh.points[least_joined(mesh, edges, vertex)])
-      }
-  })
-    and (every j in 0..islands.size {
-      every i in 0..j { islands[i].points[0] < islands[j].points[0] }
-    })
-    and every vertex in 0..count {
-      any island in islands { island.points.has(mesh.points[vertex]) }
-    }
-}
-
 // The islands, as if each were a stray at its least point, and the island of each vertex.
 fn bare_islands(mesh: Mesh, edges: [Arrival]) -> (List<Island>, List<Size>) {
   proved require are_edges_of(edges, mesh), mesh.points.size <= 1 << 32
@@ -217,32 +182,6 @@ fn shores(mesh: Mesh, edges: [Arrival], triangles: [Arrival]) -> List<List<Verte
   found
 }
 
-spec fn is_on_one_island(shore: [Vertex], mesh: Mesh, edges: [Arrival]) -> Bool {
-  require are_edges_of(edges, mesh)
-
-  every vertex in shore {
-    vertex < mesh.points.size
-      and least_joined(mesh, edges, vertex) == least_joined(mesh, edges, shore[0])
-  }
-}
-
-spec fn marks_joined_ends(has_edge: [Bool], mesh: Mesh, edges: [Arrival]) -> Bool {
-  require are_edges_of(edges, mesh), has_edge.size == mesh.edge_count()
-
-  every id, is_marked in has_edge {
-    spec ends = mesh.vertices(id)
-    if is_marked {
-      least_joined(mesh, edges, ends.0) == least_joined(mesh, edges, ends.1)
-    }
-  }
-}
-
-spec fn only_marks_halves(halves: [Bool], has_edge: [Bool]) -> Bool {
-  halves.size == 2 * has_edge.size and every half, is_marked in halves {
-    if is_marked { has_edge[half / 2] }
-  }
-}
-
 // At a dead end, this is the way back.
 fn sharpest_right(mesh: Mesh, has_edge: [Bool], arriving: HalfEdge) -> HalfEdge {
   proved require has_edge.size == mesh.edge_count(), mesh.has(arriving), has_edge[edge_of(arriving)]
@@ -287,4 +226,67 @@ fn is_hole(ring: [Point]) -> Bool {
   }
 
   true
+}
+
+// The rest is only for claims.
+
+// Its outline and holes only pass through its own points.
+pub spec fn Island.keeps_to_its_points(self) -> Bool {
+  (every point in @outline { @points.has(point) }) and every hole in @holes {
+    every point in hole { @points.has(point) }
+  }
+}
+
+// Each island has, in order, just the points that the edges join to its first, and none is missing.
+pub spec fn are_joined_by(islands: [Island], mesh: Mesh, edges: [Arrival]) -> Bool {
+  are_edges_of(edges, mesh)
+    and islands.size == island_count(mesh, edges)
+    and are_gathered(islands, mesh, edges, mesh.points.size)
+}
+
+// The same, for the first `count` vertices.
+spec fn are_gathered(islands: [Island], mesh: Mesh, edges: [Arrival], count: Int) -> Bool {
+  require are_edges_of(edges, mesh), 0 <= count <= mesh.points.size
+
+  (every island in islands {
+    island.points.size > 0
+      and island.points.strictly_sorted((a, b) => a < b)
+      and (every point in island.points { mesh.points[..count].has(point) })
+      and every vertex in 0..count {
+        island.points.has(mesh.points[vertex])
+          == (island.points[0] == mesh.points[least_joined(mesh, edges, vertex)])
+      }
+  })
+    and (every j in 0..islands.size {
+      every i in 0..j { islands[i].points[0] < islands[j].points[0] }
+    })
+    and every vertex in 0..count {
+      any island in islands { island.points.has(mesh.points[vertex]) }
+    }
+}
+
+spec fn is_on_one_island(shore: [Vertex], mesh: Mesh, edges: [Arrival]) -> Bool {
+  require are_edges_of(edges, mesh)
+
+  every vertex in shore {
+    vertex < mesh.points.size
+      and least_joined(mesh, edges, vertex) == least_joined(mesh, edges, shore[0])
+  }
+}
+
+spec fn marks_joined_ends(has_edge: [Bool], mesh: Mesh, edges: [Arrival]) -> Bool {
+  require are_edges_of(edges, mesh), has_edge.size == mesh.edge_count()
+
+  every id, is_marked in has_edge {
+    spec ends = mesh.vertices(id)
+    if is_marked {
+      least_joined(mesh, edges, ends.0) == least_joined(mesh, edges, ends.1)
+    }
+  }
+}
+
+spec fn only_marks_halves(halves: [Bool], has_edge: [Bool]) -> Bool {
+  halves.size == 2 * has_edge.size and every half, is_marked in halves {
+    if is_marked { has_edge[half / 2] }
+  }
 }
