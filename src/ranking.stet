@@ -35,6 +35,7 @@ pub fn rank_by_radius(mesh: Mesh, cells: [Cell]) -> List<Ranked> {
 
   estimates = in_rough_order(mesh, cells)
   var ranked = List<Ranked>()
+  ranked.reserve(cells.size)
   for at, estimate in estimates {
     invariant ranked.size <= at and (at < cells.size or ranked.size == at)
     invariant every k in 0..ranked.size {
@@ -97,7 +98,7 @@ fn in_rough_order(mesh: Mesh, cells: [Cell]) -> List<Estimate> {
 }
 
 // Ranks some cells, which are larger than all those that are ranked already.
-fn add_run(edit ranked: List<Ranked>, run: [Estimate], mesh: Mesh, cells: [Cell]) {
+inline fn add_run(edit ranked: List<Ranked>, run: [Estimate], mesh: Mesh, cells: [Cell]) {
   proved require every each in run { each.index < cells.size and cells[each.index].is_in(mesh) }
   proved require is_ranking(ranked, mesh, cells)
   proved require if ranked.last() is some(last) {

@@ -15,7 +15,7 @@ pub fn Rough.of(number: Int) -> Rough {
   claim result.is_near(number, 1) and result.exponent <= 63
 
   exponent = u64(number).bit_width()
-  Rough { digits: Int((i128(number) << 60) >> exponent), exponent }
+  Rough { digits: (number << (63 - exponent)) >> 3, exponent }
 }
 
 pub fn Rough.of_big(number: Integer) -> Rough {
@@ -46,11 +46,11 @@ pub fn Rough.times(self, other: Rough) -> Rough {
   claim result.is_product(self, other)
 
   (product, exponent) = (i128(@digits) * other.digits, @exponent + other.exponent)
-  if product >= 1 << 119 {
-    Rough { digits: Int(product >> 60), exponent }
-  } else {
-    Rough { digits: Int(product >> 59), exponent: exponent - 1 }
-  }
+
+  // The product may have one digit too many. A branch on that would often be mispredicted.
+  digits = Int(product >> 59)
+  carry = digits >> 60
+  Rough { digits: digits >> carry, exponent: exponent - 1 + carry }
 }
 
 // A rough quotient, packed as a float is: its exponent plus `bias`, and then the 48 binary digits
