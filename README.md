@@ -10,6 +10,8 @@ Add it to your project, where DIR is this folder:
 
     stet add DIR shapes/alphashapes
 
+That takes about a minute, since it proves the package's guards.
+
 ```stet
 import shapes/alphashapes { AlphaShapes, Point, Radius }
 
@@ -35,7 +37,7 @@ fn main() {
 }
 ```
 
-Coordinates can be any Ints. The points may repeat, or lie on one line or circle, and there may be none.
+Coordinates can be any Ints. The points may repeat, or lie on one line or circle, and there may be none. There have to be fewer than 2^32 of them, and of their triangles.
 
 | Method of `AlphaShapes` | What it returns |
 |-|-|
@@ -66,20 +68,49 @@ Building takes O(n log n) time. On one core, a million scattered points took abo
 
 ## What's proved
 
-These hold for every call that returns. That no call panics or runs forever is only tested.
+These hold for all points and radii, in every call that returns. They rest on the claims of Stet's own libraries, a few of which are assumed. The claims are in alphashapes.stet and laws.stet.
 
-- A larger radius never removes an edge from `edges_at` or a triangle from `triangles_at`, and never increases the islands in `counts_at` (laws.stet).
-- In `counts_at`, islands minus holes equals vertices minus edges plus triangles, and those last three are the sizes of `points`, `edges_at` and `triangles_at`.
-- The same points, in any order and with any repeats, build an identical `AlphaShapes` (laws.stet).
-- Comparing two radii is exact. So are the tests for a left turn, an obtuse angle and a point in a circle, for all coordinates.
+**Radii**
+- Each listed triangle's radius is exactly that of the circle through its corners. Each listed edge's is exactly half its length, or else that of a triangle. Which of those an edge gets is only tested, and so is that the right edges and triangles are listed.
+- `edges_at` and `triangles_at` hold just the listed parts whose radius has been reached. So those that tie appear together, and those that differ, however slightly, don't.
+- A larger radius never removes an edge or a triangle, and never increases the number of islands.
+- `edges()` and `triangles()` are in order of radius, and `radii()` starts at zero and strictly increases.
+- `from_int`, `from_square` and comparing two radii are exact. So are the tests for a left turn, an obtuse angle and a point in a circle.
+
+**Islands**
+- The islands of `shape_at` are just the groups of points that `edges_at` connects. Each point is on one island, no edge leaves an island, and no island is in two pieces.
+- An island's outline and holes pass only through its own points. That they're the right rings is only tested.
+- The islands, their points and their holes are in the order given above.
+- `counts_at` gives the sizes of `points`, `edges_at` and `triangles_at`, and the number of islands in `shape_at`. Islands minus holes equals vertices minus edges plus triangles. That the holes which it counts are those of the shape is only tested.
+- `radii_for_exactly` returns just the radii that give that many islands, and `radius_for_at_most` the least that gives at most that many. Each returns none only if no radius does.
+
+**Input**
+- `points()` has just the points that were given. The same points, in any order and with any repeats, build an identical `AlphaShapes`.
+
+**Panics and loops**
+- No index, sum or conversion in the package's own code can fail, and each of its loops and recursions ends. Two loops end only because they'd panic at a limit (see below).
+- That doesn't cover running out of memory or stack, or a panic inside Stet's libraries. The package's one recursion halves the points, and is the one guard that `stet add` reports. The four loops that it reports are those that need `stet prove` to show that they end.
+
+## What's checked as it runs
+
+The package has eight calls of `panic`. One refuses too many points. The other seven check something that should always be true, and it's only tested that they never fire.
+
+| Call | What it checks |
+|-|-|
+| `AlphaShapes(points)` | No radius has a negative number of holes, and the last has none. |
+| | The search for a tangent between two pieces of the triangulation ends within the number of steps that a flat mesh allows. |
+| | So does stitching two pieces together. |
+| | The triangulation has replaced each edge that it removed, and has no edge from a point to itself. |
+| `lifetimes()` | An edge that opens a hole has different regions on its two sides. |
+| `to_float()`, printing a radius, and `lifetimes()` | A fraction that's been scaled to near 1 fits in a float. |
+| `square()` | A denominator's factor isn't zero. |
 
 ## What's only tested
 
-Most of these are compared with a slow model of the disks that shares no code with the package (tests/model.tests), on sets full of ties, near ties, lines, circles and extreme coordinates.
+Most of these are compared with a slow model of the disks that shares no code with the package (tests/model.tests), on sets full of ties, near ties, lines, circles and extreme coordinates. Sets of up to a few thousand points, which are too large for the model, are checked for agreement among the answers.
 
-- The triangulation is Delaunay, and each edge and triangle has the right radius.
-- Each appears at just that radius, so those that tie appear together, and those that differ don't.
-- The islands and holes that are counted are as many as the disks really have.
-- The outlines, holes, strays, births and deaths are right, and agree with the counts.
-- The radii that are picked give the wanted number of islands.
-- Radii convert to and from floats as described.
+- The triangulation is Delaunay, and all of it is listed, once. An edge waits for a triangle just when the disks do.
+- The islands and holes are as many as the disks really have.
+- The outlines and holes are closed walks that run the right way, start at their least points and bound just what's filled in. There are as many holes as are counted.
+- All of `lifetimes()`: the births and deaths are right, in order, and agree with the shapes and the counts.
+- Radii convert to and from floats as described, and `square()` is right.
