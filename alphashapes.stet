@@ -16,7 +16,9 @@ must be proved
 part laws
 
 import ./src/circle { Circle }
-import ./src/filtration { Filtration, edge_has_its_radius, stages_follow_radii, stages_rise }
+import ./src/filtration {
+  Filtration, edge_has_its_radius, stages_follow_radii, stages_rise, triangle_has_its_radius,
+}
 import ./src/fraction
 import ./src/geometry
 import ./src/islands { EdgeRoles }
@@ -111,6 +113,14 @@ pub fn AlphaShapes.triangles(self) -> List<Triangle> {
   }
 
   proof stages_rise(@filtration)
+  prove every triangle in @filtration.triangles.arrivals {
+    spec corners = @filtration.mesh.corners(triangle.id)
+    @filtration.squared_at(triangle.stage)
+      .ties_with(Circle.through(corners[0], corners[1], corners[2]).squared())
+  } by {
+    triangle_has_its_radius(@filtration, triangle)
+  }
+
   @triangles_of(@filtration.triangles.arrivals)
 }
 

@@ -62,6 +62,7 @@ fn rough_squared_distance(a: Point, b: Point) -> Rough {
   proved require a != b
   claim result.is_near(dot_at(a, b, b), 1) and result.exponent <= 131
 
+  proof distance_is_in_range(a, b)
   if Short.between(a, b) is some(u) { return Rough.of(u.dot(u)) }
   Rough.of_big(big_dot_at(a, b, b))
 }
@@ -103,12 +104,31 @@ pub proof fn has_a_radius(circle: Circle) {
   claim Fraction.zero().is_below(circle.squared()) and circle.squared().top > 0
   claim circle.squared().is_short()
 
+  if circle is :across(a, b) { distance_is_in_range(a, b) }
   if circle is :through(a, b, c) {
-    prove a != b and b != c and c != a
+    distance_is_in_range(a, b)
+    distance_is_in_range(b, c)
+    distance_is_in_range(c, a)
+    area_is_in_range(a, b, c)
     product_is_in_range(dot_at(a, b, b), dot_at(b, c, c), dot_at(c, a, a))
     area = max(cross_at(a, b, c), -cross_at(a, b, c))
     product_is_in_range(area, area, 4)
+    prove circle.squared().bottom == area * area * 4
   }
+}
+
+proof fn distance_is_in_range(a: Point, b: Point) {
+  claim 0 <= dot_at(a, b, b) <= 1 << 130 and (a == b or dot_at(a, b, b) > 0)
+
+  (x, y) = (max(a.x - b.x, b.x - a.x), max(a.y - b.y, b.y - a.y))
+  prove dot_at(a, b, b) == x * x + y * y
+  product_grows(x, x, 1 << 64, 1 << 64)
+  product_grows(y, y, 1 << 64, 1 << 64)
+}
+
+proof fn area_is_in_range(a: Point, b: Point, c: Point) {
+  claim -(1 << 130) <= cross_at(a, b, c) <= 1 << 130
+  claim if a == b or b == c or c == a { cross_at(a, b, c) == 0 }
 }
 
 proof fn product_is_in_range(x: Int, y: Int, z: Int) {

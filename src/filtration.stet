@@ -214,6 +214,18 @@ pub proof fn edge_has_its_radius(filtration: Filtration, edge: Arrival) {
   }
 }
 
+pub proof fn triangle_has_its_radius(filtration: Filtration, triangle: Arrival) {
+  require filtration.triangles.arrivals.has(triangle)
+
+  spec corners = filtration.mesh.corners(triangle.id)
+  spec circle = Circle.through(corners[0], corners[1], corners[2])
+  claim filtration.squared_at(triangle.stage).ties_with(circle.squared())
+
+  own = Cell.triangle(triangle.id)
+  prove own.circle(filtration.mesh) == circle
+  prove own.squared(filtration.mesh) == own.circle(filtration.mesh).squared()
+}
+
 pub proof fn stages_rise(filtration: Filtration) {
   claim every later in 0..=filtration.last_stage() {
     every earlier in 0..later {

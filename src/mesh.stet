@@ -192,6 +192,7 @@ fn Mesh.isolate(edit self, half: HalfEdge, origin: Vertex) {
   (before, after) = (@clockwise(half), @counterclockwise(half))
   link(edit @links, before, after)
   @links[half] = alone(half, origin)
+  proof fewer_are_attached(old @links, @links, half, @links.size)
 }
 
 fn link(edit links: [Link], first: HalfEdge, second: HalfEdge) {
@@ -218,6 +219,30 @@ pub spec fn Mesh.previous(self, half: HalfEdge) -> HalfEdge {
 }
 
 // How many half-edges share their ring with another.
-pub spec fn Mesh.attached_count(self) -> Int {
-  range_list(0, @links.size).count(half => @links[half].clockwise != half)
+pub spec fn Mesh.attached_count(self) -> Int { attached_below(@links, @links.size) }
+
+spec fn attached_below(links: [Link], end: Int) -> Int {
+  require 0 <= end <= links.size
+  claim result >= 0
+
+  if end == 0 {
+    0
+  } else {
+    attached_below(links, end - 1) + Int(links[end - 1].clockwise != end - 1)
+  }
+}
+
+proof fn fewer_are_attached(before: [Link], after: [Link], half: Int, end: Int) {
+  require 0 <= end <= before.size == after.size,
+    0 <= half < after.size,
+    after[half].clockwise == half
+  require every other, link in before {
+    if link.clockwise == other { after[other].clockwise == other }
+  }
+
+  decreases end
+  claim attached_below(after, end)
+    <= attached_below(before, end) - Int(half < end and before[half].clockwise != half)
+
+  if end > 0 { fewer_are_attached(before, after, half, end - 1) }
 }
