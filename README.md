@@ -10,7 +10,7 @@ Add it to your project, where DIR is this folder:
 
     stet add DIR shapes/alphashapes
 
-That takes about a minute, since it proves the package's guards.
+That takes up to a minute, and so does your first `stet prove`, since both prove the package's guards.
 
 ```stet
 import shapes/alphashapes { AlphaShapes, Point, Radius }
@@ -89,7 +89,7 @@ These hold for all points and radii, in every call that returns. They rest on th
 
 **Panics and loops**
 - No index, sum or conversion in the package's own code can fail, and each of its loops and recursions ends. Two loops end only because they'd panic at a limit (see below).
-- That doesn't cover running out of memory or stack, or a panic inside Stet's libraries. The package's one recursion halves the points, and is the one guard that `stet add` reports. The four loops that it reports are those that need `stet prove` to show that they end.
+- That doesn't cover running out of memory or stack, or a panic inside Stet's libraries. The one unproved guard that `stet add` reports is the stack test in a recursion that halves the points.
 
 ## What's checked as it runs
 

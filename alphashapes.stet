@@ -9,6 +9,8 @@
 pub module
 
 // These cover all of src/ too. Each call of `panic` names something that's assumed and not proved.
+// An importer isn't given credit for a `while` that needs claims to end. So such a loop is a `for`
+// here, with a `never` after it which proves that it always returns before its limit.
 must only panic explicitly
 must terminate
 must be proved

@@ -34,10 +34,9 @@ fn Axis.precedes(self, a: Point, b: Point) -> Bool {
 // Triangulates two or more vertices, which are given in order along the axis and again in order
 // along the other one. Returns a half-edge of their hull, with the outside on its left.
 fn add_piece(edit mesh: Mesh, edit along: [Vertex], edit across: [Vertex], axis: Axis) -> HalfEdge {
-  proved require 2 <= along.size == across.size
+  require 2 <= along.size == across.size
   proved require mesh.has_vertices(along), mesh.has_vertices(across)
   decreases along.size
-  claim terminates
   claim mesh.grew_from(old mesh) and mesh.has(result)
   claim mesh.has_vertices(along) and mesh.has_vertices(across)
 
@@ -126,7 +125,7 @@ fn hull_extreme(mesh: Mesh, hull: HalfEdge, is_beyond: fn(Point, Point) -> Bool)
 
   var best = hull, half = mesh.next(hull)
   spec var passed = List.filled(2 * mesh.edge_count(), false).with_item_at(hull, true)
-  while half != hull {
+  for step in 0..2 * mesh.edge_count() {
     // No two half-edges have the same next one, so the walk can only come back to where it began.
     invariant passed.size == 2 * mesh.edge_count() and mesh.has(half) and mesh.has(best)
     invariant passed[mesh.previous(half)] and (half == hull or not passed[half])
@@ -134,14 +133,15 @@ fn hull_extreme(mesh: Mesh, hull: HalfEdge, is_beyond: fn(Point, Point) -> Bool)
       if passed[other] and other != hull { passed[mesh.previous(other)] }
     }
 
-    decreases passed.count(is_passed => not is_passed)
+    invariant passed.count(is_passed => is_passed) == step + 1
 
+    if half == hull { return best }
     if is_beyond(mesh.start(half), mesh.start(best)) { best = half }
     spec passed = passed.with_item_at(half, true)
     half = mesh.next(half)
   }
 
-  best
+  never
 }
 
 // Fills the gap between two pieces with triangles, working up from their lower tangent.
@@ -175,16 +175,18 @@ fn candidate(edit mesh: Mesh, base: HalfEdge, end: End) -> HalfEdge? {
   claim if result is some(found) { mesh.has(found) }
 
   var side = swing_up(mesh, if end is :left { twin(base) } else { base }, end)
-  while is_left_of(mesh, twin(base), mesh.end(side)) {
-    decreases mesh.attached_count()
+  for removed in 0..2 * mesh.edge_count() + 1 {
+    // Each removal leaves fewer half-edges in rings with others.
+    invariant mesh.attached_count() + removed <= 2 * (old mesh).edge_count()
 
+    if not is_left_of(mesh, twin(base), mesh.end(side)) { return none }
     following = swing_up(mesh, side, end)
     if not spoils(mesh, base, side, following) { return side }
     mesh.remove(side)
     side = following
   }
 
-  none
+  never
 }
 
 fn swing_up(mesh: Mesh, half: HalfEdge, end: End) -> HalfEdge {

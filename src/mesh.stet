@@ -223,7 +223,7 @@ pub spec fn Mesh.attached_count(self) -> Int { attached_below(@links, @links.siz
 
 spec fn attached_below(links: [Link], end: Int) -> Int {
   require 0 <= end <= links.size
-  claim result >= 0
+  claim 0 <= result <= end
 
   if end == 0 {
     0

@@ -161,25 +161,45 @@ fn shores(mesh: Mesh, edges: [Arrival], triangles: [Arrival]) -> List<List<Verte
   for first in 0..is_unwalked.size {
     invariant only_marks_halves(is_unwalked, has_edge)
 
-    var shore = List<Vertex>(), half: HalfEdge = first
-    spec least = least_joined(mesh, edges, mesh.origin(first))
-    while is_unwalked[half] {
-      invariant least_joined(mesh, edges, mesh.origin(half)) == least
-      invariant every vertex in shore {
-        vertex < mesh.points.size and least_joined(mesh, edges, vertex) == least
-      }
-
-      decreases is_unwalked.count(is_left => is_left)
-
-      is_unwalked[half] = false
-      shore.push(mesh.origin(half))
-      half = sharpest_right(mesh, has_edge, half)
+    if is_unwalked[first] {
+      found.push(walk(mesh, has_edge, edit is_unwalked, first, proof_only(edges)))
     }
-
-    if not shore.is_empty() { found.push(shore) }
   }
 
   found
+}
+
+// Follows a shore until it comes to a half-edge that's been walked.
+fn walk(
+  mesh: Mesh,
+  has_edge: [Bool],
+  edit is_unwalked: [Bool],
+  first: HalfEdge,
+  edges: ProofOnly<List<Arrival>>,
+) -> List<Vertex> {
+  proved require are_edges_of(edges, mesh), has_edge.size == mesh.edge_count()
+  proved require marks_joined_ends(has_edge, mesh, edges), only_marks_halves(is_unwalked, has_edge)
+  proved require mesh.has(first), is_unwalked[first]
+  claim result.size > 0 and is_on_one_island(result, mesh, edges)
+  claim only_marks_halves(is_unwalked, has_edge)
+
+  var shore = List<Vertex>(), half = first
+  spec least = least_joined(mesh, edges, mesh.origin(first))
+  for step in 0..is_unwalked.size + 1 {
+    invariant is_unwalked.count(is_left => is_left) + step <= is_unwalked.size
+    invariant mesh.has(half) and (shore.size > 0 or is_unwalked[half])
+    invariant least_joined(mesh, edges, mesh.origin(half)) == least
+    invariant every vertex in shore {
+      vertex < mesh.points.size and least_joined(mesh, edges, vertex) == least
+    }
+
+    if not is_unwalked[half] { return shore }
+    is_unwalked[half] = false
+    shore.push(mesh.origin(half))
+    half = sharpest_right(mesh, has_edge, half)
+  }
+
+  never
 }
 
 // At a dead end, this is the way back.
@@ -190,7 +210,7 @@ fn sharpest_right(mesh: Mesh, has_edge: [Bool], arriving: HalfEdge) -> HalfEdge 
   back = twin(arriving)
   var leaving = mesh.counterclockwise(back)
   spec var passed = List.filled(2 * mesh.edge_count(), false).with_item_at(back, true)
-  while not has_edge[edge_of(leaving)] {
+  for step in 0..2 * mesh.edge_count() {
     // A ring can only come back to where it began, and the way back has an edge.
     invariant passed.size == 2 * mesh.edge_count() and mesh.has(leaving)
     invariant passed[mesh.clockwise(leaving)] and (leaving == back or not passed[leaving])
@@ -198,13 +218,14 @@ fn sharpest_right(mesh: Mesh, has_edge: [Bool], arriving: HalfEdge) -> HalfEdge 
       if passed[other] and other != back { passed[mesh.clockwise(other)] }
     }
 
-    decreases passed.count(is_passed => not is_passed)
+    invariant passed.count(is_passed => is_passed) == step + 1
 
+    if has_edge[edge_of(leaving)] { return leaving }
     spec passed = passed.with_item_at(leaving, true)
     leaving = mesh.counterclockwise(leaving)
   }
 
-  leaving
+  never
 }
 
 // Vertices are numbered in the order of their points.
