@@ -105,6 +105,8 @@ pub proof fn has_a_radius(circle: Circle) {
   claim circle.squared().is_short()
 
   if circle is :across(a, b) { distance_is_in_range(a, b) }
+
+  // Each factor is positive and has at most 130 binary digits.
   if circle is :through(a, b, c) {
     distance_is_in_range(a, b)
     distance_is_in_range(b, c)

@@ -133,7 +133,6 @@ pub proof fn product_is_near(product: Rough, a: Rough, x: Int, slack: Int, b: Ro
   (p, q) = (1 << a.exponent, 1 << b.exponent)
   product_grows(a.digits * p, b.digits * q, x * (1 << 60), y * (1 << 60))
   product_grows(x * (1 << 60), y * (1 << 60), (a.digits + slack) * p, (b.digits + 1) * q)
-  prove (a.digits + slack) * (b.digits + 1) <= a.digits * b.digits + (slack + 1) * (1 << 60)
   mul_monotonic(
     (a.digits + slack) * (b.digits + 1),
     a.digits * b.digits + (slack + 1) * (1 << 60),

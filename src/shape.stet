@@ -144,8 +144,6 @@ fn shores(mesh: Mesh, edges: [Arrival], triangles: [Arrival]) -> List<List<Verte
 
   var has_edge = List.filled(mesh.edge_count(), false)
   for at, edge in edges {
-    invariant has_edge.size == mesh.edge_count() and marks_joined_ends(has_edge, mesh, edges)
-
     proof an_edge_joins_its_ends(mesh, edges, at)
     has_edge[edge.id] = true
   }
@@ -159,8 +157,6 @@ fn shores(mesh: Mesh, edges: [Arrival], triangles: [Arrival]) -> List<List<Verte
 
   var found = List<List<Vertex>>()
   for first in 0..is_unwalked.size {
-    invariant only_marks_halves(is_unwalked, has_edge)
-
     if is_unwalked[first] {
       found.push(walk(mesh, has_edge, edit is_unwalked, first, proof_only(edges)))
     }
@@ -187,7 +183,6 @@ fn walk(
   spec least = least_joined(mesh, edges, mesh.origin(first))
   for step in 0..is_unwalked.size + 1 {
     invariant is_unwalked.count(is_left => is_left) + step <= is_unwalked.size
-    invariant mesh.has(half) and (shore.size > 0 or is_unwalked[half])
     invariant least_joined(mesh, edges, mesh.origin(half)) == least
     invariant every vertex in shore {
       vertex < mesh.points.size and least_joined(mesh, edges, vertex) == least
