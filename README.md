@@ -50,7 +50,7 @@ Coordinates can be any Ints. The points may repeat, or lie on one line or circle
 | `edges_at(radius)`, `triangles_at(radius)` | Those that are filled in at a radius, including any with that very radius. |
 | `points()`, `radii()` | The distinct points, and zero followed by each radius at which the shape changes. |
 
-With y pointing up, outlines run counterclockwise and holes run clockwise. Both go out and back along an edge that sticks out, so they aren't always simple polygons. Each starts at its least point, by x and then y. The islands are in order of their least points. An island's holes are in order of their first points, and then of the points that follow.
+With y pointing up, outlines run counterclockwise and holes run clockwise. Both go out and back along an edge that sticks out, so they aren't always simple polygons. Each starts at its least point, by x and then y. The islands are in order of their least points, and each lists its points in order. An island's holes are in order of their first points, and then of the points that follow.
 
 A `Radius` is the exact square root of a fraction. Make one with `from_int`, `from_float` or `from_square(numerator, denominator)`, which fail with `InvalidRadius` if it's negative or not finite. Compare two with `==` or `compare`. `square()` gives the fraction. `to_float()` and printing round up, so an edge is still there if you type its radius back in.
 
@@ -68,7 +68,7 @@ Building takes O(n log n) time. On one core, a million scattered points took abo
 
 ## What's proved
 
-These hold for all points and radii, in every call that returns. They rest on the claims of Stet's own libraries, a few of which are assumed. The claims are in alphashapes.stet and laws.stet.
+These hold for all points and radii, in every call that returns. They rest on the claims of Stet's own libraries, a few of which are assumed. Most of the claims are in alphashapes.stet and laws.stet.
 
 **Radii**
 - Each listed triangle's radius is exactly that of the circle through its corners. Each listed edge's is exactly half its length, or else that of a triangle. Which of those an edge gets is only tested, and so is that the right edges and triangles are listed.
