@@ -53,6 +53,15 @@ test "when a hole splits, the part that lasts longer keeps its birth" {
   expect found[1].0 == Radius.from_int(3) and found[1].1.to_float() < 5.0
 }
 
+test "each square of a grid is opened by one of its own sides" {
+  for life in AlphaShapes(grid(0, 3).filter(point => point.x < 3)).lifetimes() {
+    :hole(hole) = life.feature else continue
+    (x, y) = (hole.closed_by[0].x, hole.closed_by.map(corner => corner.y).min() else never)
+    square = [at(x, y), at(x + 1, y), at(x, y + 1), at(x + 1, y + 1)]
+    expect square.has(hole.opened_by[0]) and square.has(hole.opened_by[1])
+  }
+}
+
 test "births and deaths are those of the disks" (layout: Layout, seed: Int) {
   shapes = AlphaShapes(cloud(layout, seed.floor_mod(12), seed))
   (lifetimes, expected) = (shapes.lifetimes(), model.barcode(shapes.points()))
