@@ -1,6 +1,7 @@
 // The list of births and deaths.
 
-import alphashapes { AlphaShapes, HoleFeature, IslandFeature, Lifetime, Point, Radius }
+import alphashapes { AlphaShapes, HoleFeature, IslandFeature, Lifetime, Point, Radius, Triangle }
+import graph
 import ./clouds { Layout, at, cloud, grid }
 import ./model { Fraction, squared }
 
@@ -85,6 +86,40 @@ test "a hole is born with its edge, and dies with its triangle" (layout: Layout,
     expect edges.any(edge => edge.ends == hole.opened_by and edge.radius == life.birth)
     expect triangles.any(each => each.corners == hole.closed_by and each.radius == life.death)
   }
+}
+
+test "a hole has an edge of its own on its rim, and its triangle fills last" (
+  layout: Layout,
+  seed: Int,
+) {
+  shapes = AlphaShapes(cloud(layout, seed.floor_mod(40), seed))
+  var beside = Map<[Point; 2], List<Triangle>>(), openings = Set<[Point; 2]>()
+  for triangle in shapes.triangles() {
+    for side in sides(triangle.corners) { beside.get_or_insert(side, []).push(triangle) }
+  }
+
+  for life in shapes.lifetimes() {
+    :hole(hole) = life.feature else continue
+    expect not openings.has(hole.opened_by)
+    openings.add(hole.opened_by)
+
+    // At its birth, the hole is all that can be reached from its triangle without crossing an edge.
+    walls = Set.of(shapes.edges_at(life.birth).map(edge => edge.ends))
+    inside = graph.reachable([hole.closed_by], corners => {
+      sides(corners)
+        .filter(side => not walls.has(side))
+        .flat_map(side => beside[side].map(triangle => triangle.corners))
+    })
+
+    expect inside.any(corners => sides(corners).has(hole.opened_by))
+    expect shapes.triangles().last_where(each => inside.has(each.corners))?.radius == life.death
+  }
+}
+
+// Each has its lesser end first, as an edge does.
+fn sides(corners: [Point; 3]) -> List<[Point; 2]> {
+  [a, b, c] = corners
+  [(a, b), (b, c), (c, a)].map(((p, q)) => if p < q { [p, q] } else { [q, p] })
 }
 
 test "an island joins the largest that it meets, which outlives it" (layout: Layout, seed: Int) {
