@@ -6,7 +6,7 @@ import ./geometry { Point }
 import ./islands { EdgeRoles }
 import ./mesh { Vertex, half_of, twin }
 import ./radius { Radius }
-import ./timeline { Timeline }
+import ./timeline { Arrival, Timeline }
 
 // A feature is there from its birth up to but not including its death. Islands are born at radius
 // zero, and only the last one has no death.
@@ -20,6 +20,7 @@ pub type Feature = island(IslandFeature) | hole(HoleFeature)
 pub data IslandFeature { name: Point, size: Int, joins: Point? }
 
 // When an edge splits a hole, the part that lasts longer is the old hole, and the other is new.
+// The edge borders the hole at its birth, and opens no other.
 pub data HoleFeature { opened_by: [Point; 2], closed_by: [Point; 3] }
 
 // Death minus birth, in floats. It's infinite for the last island.
@@ -122,7 +123,8 @@ fn NamedIslands.hand_over(edit self, lost: Vertex, kept: Vertex) -> Size {
 const outside: Size = 0
 
 // This runs time backward. Each triangle is then a new hole, and taking away a loop edge merges the
-// regions on its two sides. The one of those that closes sooner is the hole that the edge opened.
+// regions on its two sides. Of those that merge at one radius, all but the last to close are the
+// holes that opened then.
 fn of_holes(filtration: Filtration, loops: Timeline) -> List<Lifetime> {
   proved require every edge in loops.arrivals { filtration.edges.arrivals.has(edge) }
 
@@ -137,22 +139,92 @@ fn of_holes(filtration: Filtration, loops: Timeline) -> List<Lifetime> {
   }
 
   var regions = UnionFind.new(), lifetimes = List<Lifetime>()
-  for edge in reverse loops.arrivals {
-    left = regions.find(region_of[half_of(edge.id)])
-    right = regions.find(region_of[twin(half_of(edge.id))])
-    if left == right { panic("a loop in the plane has two sides") }
-    _ = regions.union(left, right)
+  for tied in reverse loops.arrivals.chunks_by(edge => edge.stage) {
+    // Tied edges open their holes together, so all their sides are found before any is taken away.
+    var walls = List<Wall>()
+    for edge in tied {
+      invariant every wall in walls {
+        filtration.edges.arrivals.has(wall.edge) and max(wall.near, wall.far) <= triangles.size
+      }
 
-    // A hole that closes at the radius where it opens is in no shape.
-    triangle = triangles[triangles.size - max(left, right)]
-    if triangle.stage == edge.stage { continue }
-    hole = HoleFeature { opened_by: mesh.ends(edge.id), closed_by: mesh.corners(triangle.id) }
-    lifetimes.push(Lifetime {
-      feature: :hole(hole),
-      birth: filtration.radius(edge.stage),
-      death: filtration.radius(triangle.stage),
-    })
+      near = regions.find(region_of[half_of(edge.id)])
+      far = regions.find(region_of[twin(half_of(edge.id))])
+      walls.push(Wall { edge, near, far })
+    }
+
+    for wall in take_away(edit regions, walls) {
+      // A hole that closes at the radius where it opens is in no shape.
+      triangle = triangles[triangles.size - wall.far]
+      if triangle.stage == wall.edge.stage { continue }
+      hole = HoleFeature {
+        opened_by: mesh.ends(wall.edge.id),
+        closed_by: mesh.corners(triangle.id),
+      }
+
+      lifetimes.push(Lifetime {
+        feature: :hole(hole),
+        birth: filtration.radius(wall.edge.stage),
+        death: filtration.radius(triangle.stage),
+      })
+    }
   }
 
   lifetimes
+}
+
+// A loop edge, and the regions on its two sides.
+type Wall { edge: Arrival, near: Size, far: Size }
+
+fn Wall.turned(self) -> Wall { Wall { edge: @edge, near: @far, far: @near } }
+
+// Merges the regions that some walls part, and returns the walls, each turned so that its far side
+// is the hole that it opened. The regions that merge into one form a tree, whose root is the one
+// that closes last. Each of the others gets its wall that leads toward that root.
+fn take_away(edit regions: UnionFind, walls: [Wall]) -> List<Wall> {
+  proved require every wall in walls { max(wall.near, wall.far) < 1 << 32 }
+  claim every wall in result { wall.is_among(walls) and wall.far != outside }
+
+  for wall in walls {
+    if not regions.union(wall.near, wall.far) { panic("a loop in the plane has two sides") }
+  }
+
+  // Most radii have no tie, and skip the cost of the search.
+  if walls is [only] {
+    return [if only.near < only.far { only } else { only.turned() }]
+  }
+
+  var of_roots = List<Wall>(), unreached = Map<Size, List<Wall>>()
+  for wall in walls {
+    invariant are_among(of_roots, walls)
+      and every region, rim in unreached { region != outside and are_among(rim, walls) }
+
+    for side in [wall, wall.turned()] {
+      if regions.find(side.near) == side.near {
+        of_roots.push(side)
+      } else {
+        unreached.get_or_insert(side.near, []).push(side)
+      }
+    }
+  }
+
+  var pending: List<List<Wall>> = [of_roots], outward = List<Wall>()
+  while pending.pop() is some(rim) {
+    decreases pending.size + unreached.size
+    invariant every each in pending { are_among(each, walls) }
+    invariant every region, each in unreached { region != outside and are_among(each, walls) }
+
+    for wall in rim {
+      further = unreached.swap_remove(wall.far) else continue
+      outward.push(wall)
+      pending.push(further)
+    }
+  }
+
+  outward
+}
+
+spec fn Wall.is_among(self, walls: [Wall]) -> Bool { walls.has(self) or walls.has(@turned()) }
+
+spec fn are_among(rim: [Wall], walls: [Wall]) -> Bool {
+  every wall in rim { wall.is_among(walls) }
 }
