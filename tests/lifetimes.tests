@@ -35,6 +35,19 @@ test "a length is death minus birth, and the last island's is infinite" {
     == [F64.infinity(), 2.5, 2.5, 0.125]
 }
 
+// A triangle that's barely acute has a hole from m to m + 1 / (2m + 2).
+test "a brief hole at a large radius comes after an island that lasts longer" {
+  m = 10.pow(18)
+  lifetimes = AlphaShapes([at(-m, 0), at(m, 0), at(0, m + 1), at(0, m + 101)]).lifetimes()
+  expect lifetimes[3].death == Radius.from_int(50)
+  expect lifetimes[4].feature is :hole(_) and 4.999e-19 < lifetimes[4].length() < 5.001e-19
+}
+
+test "a hole that's listed has a length" {
+  lifetimes = AlphaShapes([at(0, 0), at(20_000, 1), at(-1, 20_001)]).lifetimes()
+  expect lifetimes[3].feature is :hole(_) and lifetimes[3].length() > 0.0
+}
+
 test "a right or obtuse triangle never has a hole" {
   expect holes(AlphaShapes([at(0, 0), at(6, 0), at(3, each(1..=3))])) == []
 }
