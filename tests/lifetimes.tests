@@ -1,6 +1,7 @@
 // The list of births and deaths.
 
 import alphashapes { AlphaShapes, HoleFeature, IslandFeature, Lifetime, Point, Radius, Triangle }
+import big { Integer }
 import graph
 import ./clouds { Layout, at, cloud, grid }
 import ./model { Fraction, squared }
@@ -88,6 +89,15 @@ test "births and deaths are those of the disks" (layout: Layout, seed: Int) {
   found = holes(shapes).map(((birth, death)) => (squared(birth), squared(death)))
   for hole in found + expected.holes {
     expect found.count(each => each == hole) == expected.holes.count(each => each == hole)
+  }
+}
+
+test "each length is the exact death minus birth, to 15 digits" (layout: Layout, seed: Int) {
+  for life in AlphaShapes(cloud(layout, seed.floor_mod(20), seed)).lifetimes() {
+    death = life.death else continue
+    exact = squared(death).scaled_root(700).sub(squared(life.birth).scaled_root(700))
+    given = Integer.from_float(life.length().ldexp(700)) else panic("it's finite")
+    expect given.sub(exact).abs().mul_int(10.pow(15)).compare(exact) < 0
   }
 }
 

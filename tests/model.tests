@@ -19,6 +19,12 @@ pub fn squared(radius: Radius) -> Fraction {
   Fraction { top, bottom }
 }
 
+// The square root times 2^bits, rounded down.
+pub fn Fraction.scaled_root(self, bits: Size) -> Integer {
+  scaled = @top.shl(2 * bits).div_rem_floor(@bottom) else panic("the denominator is positive")
+  scaled.quotient.magnitude.sqrt().to_integer()
+}
+
 const zero = Fraction { top: Integer.from_int(0), bottom: Integer.from_int(1) }
 
 // The places that are equally near a and b, and no nearer to any other point, are a stretch of the
