@@ -18,5 +18,4 @@
 - An island in `lifetimes()` is named after one of its points. When islands meet, the one that had the most points just before that radius lives on, or the least name of those, by x and then y.
 - When an edge splits a hole, the part that lasts longer keeps the hole's birth, and the other is born then.
 - A hole that opens and closes at the same radius isn't listed.
-- Lifetimes are ordered by death minus birth in floats, though the births and deaths are exact.
 - An island inside a hole is an island of its own, and the hole's ring doesn't go around it.

@@ -52,6 +52,8 @@ Coordinates can be any Ints. The points may repeat, or lie on one line or circle
 
 With y pointing up, outlines run counterclockwise and holes run clockwise. Both go out and back along an edge that sticks out, so they aren't always simple polygons. Each starts at its least point, by x and then y. The islands are in order of their least points, and each lists its points in order. An island's holes are in order of their first points, and then of the points that follow.
 
+Births and deaths are exact. A lifetime's `length()` is a float that's right to 15 digits, and the list is in order of those, so two that agree that far may come in either order.
+
 A `Radius` is the exact square root of a fraction. Make one with `from_int`, `from_float` or `from_square(numerator, denominator)`, which fail with `InvalidRadius` if it's negative or not finite. Compare two with `==` or `compare`. `square()` gives the fraction. `to_float()` and printing round up, so an edge is still there if you type its radius back in.
 
 ## Demo
@@ -102,7 +104,7 @@ The package has eight calls of `panic`. One refuses too many points. The other s
 | | So does stitching two pieces together. |
 | | The triangulation has replaced each edge that it removed, and has no edge from a point to itself. |
 | `lifetimes()` | An edge that opens a hole has different regions on its two sides. |
-| `to_float()`, printing a radius, and `lifetimes()` | A fraction that's been scaled to near 1 fits in a float. |
+| `to_float()`, printing a radius, `length()` and `lifetimes()` | A fraction that's been scaled to near 1 fits in a float. |
 | `square()` | A denominator's factor isn't zero. |
 
 ## What's only tested

@@ -5,7 +5,7 @@ import ./filtration { Filtration }
 import ./geometry { Point }
 import ./islands { EdgeRoles }
 import ./mesh { Vertex, half_of, twin }
-import ./radius { Radius }
+import ./radius { Radius, difference }
 import ./timeline { Arrival, Timeline }
 
 // A feature is there from its birth up to but not including its death. Islands are born at radius
@@ -23,10 +23,10 @@ pub data IslandFeature { name: Point, size: Int, joins: Point? }
 // The edge borders the hole at its birth, and opens no other.
 pub data HoleFeature { opened_by: [Point; 2], closed_by: [Point; 3] }
 
-// Death minus birth, in floats. It's infinite for the last island.
+// Death minus birth, right to 15 digits. It's infinite for the last island.
 pub fn Lifetime.length(self) -> F64 {
   death = @death else return F64.infinity()
-  death.to_float() - @birth.to_float()
+  difference(death, @birth)
 }
 
 pub fn longest_first(filtration: Filtration, roles: EdgeRoles) -> List<Lifetime> {

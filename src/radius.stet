@@ -78,15 +78,39 @@ pub fn Radius.square(self) -> (Integer, Integer) {
 // The least float that isn't below the radius. It's rounded up so that an edge is still there when
 // its radius has been printed and typed back in.
 pub fn Radius.to_float(self) -> F64 {
-  // The square may be beyond a float's range, so it's scaled to near 1 by an even power of two.
-  scale = (@numerator.magnitude.bit_length() - @denominator.magnitude.bit_length()) / 2
-  scaled = @times_power_of_two(-scale)
-  square = scaled.numerator.divide_to_float(scaled.denominator) else panic("the square is under 4")
+  scale = @scale()
+  square = scaled_down(@numerator, @denominator, scale)
 
   // Rounding keeps order, and the root of a float's rounded square is that float. So this is one of
   // the two floats that the radius lies between.
   length = square.sqrt().ldexp(scale)
   if exactly(length).compare(self) < 0 { length.nextafter(F64.infinity()) } else { length }
+}
+
+// One radius minus another, right to 15 digits however close they are.
+pub fn difference(a: Radius, b: Radius) -> F64 {
+  (x, y) = (a.to_float(), b.to_float())
+  if max(x, y) >= 2.0 * min(x, y) { return x - y }
+
+  // Subtracting close floats leaves mostly their rounding. So this is (a² - b²) / (a + b), where
+  // the subtraction is exact.
+  scale = a.scale()
+  top = a.numerator.mul(b.denominator).sub(b.numerator.mul(a.denominator))
+  squares = scaled_down(top, a.denominator.mul(b.denominator), scale)
+  (squares / (x.ldexp(-scale) + y.ldexp(-scale))).ldexp(scale)
+}
+
+// A square may be beyond a float's range. Dividing the radius by 2^scale brings it near 1.
+fn Radius.scale(self) -> Int {
+  (@numerator.magnitude.bit_length() - @denominator.magnitude.bit_length()) / 2
+}
+
+// The nearest float to top / bottom / 4^scale.
+fn scaled_down(top: Integer, bottom: Integer, scale: Int) -> F64 {
+  require -(1 << 54) <= scale <= 1 << 54
+
+  top.shl(max(-2 * scale, 0)).divide_to_float(bottom.shl(max(2 * scale, 0)))
+    else panic("a square that's scaled to near 1 fits in a float")
 }
 
 // A float has 52 binary digits, and a leading 1 that isn't stored unless its exponent is the least.

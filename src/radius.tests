@@ -56,3 +56,11 @@ test "a radius beside a float rounds up to the right one" (length: F64) {
   expect root_of(numerator.add_int(1), denominator).to_float()
     == length.abs().nextafter(F64.infinity())
 }
+
+test "two floats' radii differ by what the floats do, even at the ends of their range" {
+  x = each(0.0, 5e-324, 1.5e-323, F64.smallest_normal(), 1.0, 2.0.powi(1000), 2.0.powi(1023))
+  y = each(x, x.nextafter(0.0), x * 1.5, x / 4.0, 0.0)
+  (a, b) = (Radius.from_float(x), Radius.from_float(y))
+  expect (difference(a, b) - (x - y)).abs() <= (x - y).abs() * 1e-15
+  expect difference(b, a) == -difference(a, b)
+}
