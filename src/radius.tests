@@ -40,6 +40,9 @@ test "a radius rounds up to the very next float" (numerator: Size, denominator: 
 // The nearest float to this root is 1.7320508075688772, which is below it.
 expect "{Radius.from_square(3)}" == "1.7320508075688774"
 
+// This is a float, and the fewest digits that name it are 1152921504606847200.
+expect "{Radius.from_int((1 << 60) + 256)}" == "1152921504606847232"
+
 test "any float is its exact value" {
   length = each(5e-324, 3e-310, F64.smallest_normal(), 0.1, 1.0, 3.0, F64.max_value())
   (fraction, exponent) = length.frexp()
