@@ -76,3 +76,12 @@ test "a radius has just the edges and triangles that it has reached" (layout: La
     expect shapes.triangles_at(radius) == triangles.filter(each => each.radius.compare(radius) <= 0)
   }
 }
+
+test "a printed radius is reached, however it's typed back in" (layout: Layout, seed: Int) {
+  for radius in AlphaShapes(cloud(layout, seed.floor_mod(10), seed)).radii() {
+    printed = "{radius}"
+    length = printed.to_float() else panic("a radius prints as a number")
+    expect Radius.from_float(length).compare(radius) >= 0
+    if printed.to_int() is some(whole) { expect Radius.from_int(whole).compare(radius) >= 0 }
+  }
+}
