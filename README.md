@@ -54,7 +54,7 @@ With y pointing up, outlines run counterclockwise and holes run clockwise. Both 
 
 Births and deaths are exact. A lifetime's `length()` is a float that's right to 15 digits, and the list is in order of those, so two that agree that far may come in either order.
 
-A `Radius` is the exact square root of a fraction. Make one with `from_int`, `from_float` or `from_square(numerator, denominator)`, which fail with `InvalidRadius` if it's negative or not finite. Compare two with `==` or `compare`. `square()` gives the fraction. `to_float()` and printing round up, so an edge is still there if you type its radius back in.
+A `Radius` is the exact square root of a fraction. Make one with `from_int`, `from_float` or `from_square(numerator, denominator)`, which fail with `InvalidRadius` if it's negative or not finite. Compare two with `==` or `compare`. `square()` gives the fraction. `to_float()` and printing round up, so an edge is still there if you type its radius back into `from_float`, or into `from_int` if it's an Int.
 
 ## Demo
 

@@ -20,7 +20,11 @@ Radius is Equal {
 }
 
 pub Radius is Shown {
-  fn text(self) -> Text { "{@to_float()}" }
+  // A large float's own text ends in zeros, and as an Int it may be below the radius.
+  fn text(self) -> Text {
+    length = @to_float()
+    if length.to_int() is some(whole) and F64(whole) == length { "{whole}" } else { "{length}" }
+  }
 }
 
 pub fn Radius.zero() -> Radius { root_of(Integer.from_int(0), Integer.from_int(1)) }
