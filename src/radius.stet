@@ -16,7 +16,11 @@ pub InvalidRadius is Shown {
 }
 
 Radius is Equal {
-  fn equals(self, other: Self) -> Bool { @compare(other) == 0 }
+  fn equals(self, other: Self) -> Bool {
+    claim result == @ties_with(other)
+
+    @compare(other) == 0
+  }
 }
 
 pub Radius is Shown {
