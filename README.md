@@ -114,5 +114,6 @@ Most of these are compared with a slow model of the disks that shares no code wi
 - The triangulation is Delaunay, and all of it is listed, once. An edge waits for a triangle just when the disks do.
 - The islands and holes are as many as the disks really have.
 - The outlines and holes are closed walks that run the right way, start at their least points and bound just what's filled in. There are as many holes as are counted.
-- All of `lifetimes()`: the births and deaths are right, in order, and agree with the shapes and the counts.
-- Radii convert to and from floats as described, and `square()` is right.
+- A shape's `strays()`, `outlines()` and `holes()` list those of its islands.
+- All of `lifetimes()`: the births, deaths and lengths are right, in order, and agree with the shapes and the counts. A hole's edge borders it, and its triangle is the last of it to fill.
+- Radii print, and convert to and from floats, as described, and `square()` is right.
