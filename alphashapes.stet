@@ -15,8 +15,9 @@ must only panic explicitly
 must terminate
 must be proved
 
-part laws
+part cleaner, laws
 
+import ./src/census { LeastSize, real_islands_by_stage }
 import ./src/circle { Circle }
 import ./src/filtration {
   Filtration, edge_has_its_radius, stages_follow_radii, stages_rise, triangle_has_its_radius,

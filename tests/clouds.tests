@@ -38,6 +38,8 @@ pub fn grid(low: Int, high: Int) -> List<Point> {
   List.filled_by(side * side, i => at(low + i / side, low + i % side))
 }
 
+pub fn on_a_line(xs: [Int]) -> List<Point> { xs.map(x => at(x, 0)) }
+
 // Each radius at which the shape changes, the float just below each, and one beyond them all.
 pub fn telling_radii(shapes: AlphaShapes) -> List<Radius> {
   radii = shapes.radii()

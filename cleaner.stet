@@ -1,0 +1,24 @@
+// Tells the real islands and holes from the noise.
+
+part of alphashapes
+
+// A least size has to be 1 or more.
+pub data InvalidLeastSize {}
+
+pub InvalidLeastSize is Shown {
+  fn text(self) -> Text { "a least size must be at least 1" }
+}
+
+// Some alpha shapes, seen through a threshold. It borrows them, so it's cheap to try several.
+pub type Cleaner { shapes: read AlphaShapes, islands_by_stage: List<Size> }
+
+// An island is real if it has at least `least_size` distinct points.
+pub fn Cleaner.new(shapes: AlphaShapes, least_size: Int) -> Cleaner fails InvalidLeastSize {
+  size = LeastSize.of(least_size) else fail InvalidLeastSize {}
+  Cleaner { shapes, islands_by_stage: real_islands_by_stage(shapes.filtration, size) }
+}
+
+// The number of real islands. This takes O(log n) time, so it suits a sweep over many radii.
+pub fn Cleaner.island_count_at(self, radius: Radius) -> Int {
+  @islands_by_stage[@shapes.filtration.stage_at(radius)]
+}
