@@ -17,7 +17,7 @@ must be proved
 
 part cleaner, laws
 
-import ./src/census { LeastSize, real_islands_by_stage }
+import ./src/census { LeastSize, real_islands_by_stage, runs_of }
 import ./src/circle { Circle }
 import ./src/filtration {
   Filtration, edge_has_its_radius, stages_follow_radii, stages_rise, triangle_has_its_radius,

@@ -22,3 +22,18 @@ pub fn Cleaner.new(shapes: AlphaShapes, least_size: Int) -> Cleaner fails Invali
 pub fn Cleaner.island_count_at(self, radius: Radius) -> Int {
   @islands_by_stage[@shapes.filtration.stage_at(radius)]
 }
+
+// All the radii that give exactly this many real islands, in increasing order. No range is empty,
+// and no two touch.
+pub fn Cleaner.ranges_for(self, islands: Int) -> List<RadiusRange> {
+  filtration = @shapes.filtration
+  var ranges = List<RadiusRange>()
+  for run in runs_of(@islands_by_stage, islands) {
+    ranges.push(RadiusRange {
+      from: filtration.radius(run.from),
+      until: if run.until > filtration.last_stage() { none } else { filtration.radius(run.until) },
+    })
+  }
+
+  ranges
+}

@@ -2,6 +2,7 @@
 
 import graph { UnionFind }
 import ./filtration { Filtration }
+import ./timeline { Stage }
 
 pub type LeastSize = Int where it >= 1
 
@@ -27,4 +28,21 @@ pub fn real_islands_by_stage(filtration: Filtration, least_size: LeastSize) -> L
 
   counts.grow_to(filtration.last_stage() + 1, real)
   counts
+}
+
+// The stages from `from` up to but not including `until`.
+pub data Run { from: Stage, until: Stage }
+
+// Each longest run of stages that have the wanted count, in order.
+pub fn runs_of(counts: [Size], wanted: Int) -> List<Run> {
+  var runs = List<Run>(), from: Stage = 0
+  for stage, count in counts {
+    if count != wanted {
+      from = stage + 1
+    } else if stage + 1 == counts.size or counts[stage + 1] != wanted {
+      runs.push(Run { from, until: stage + 1 })
+    }
+  }
+
+  runs
 }
