@@ -37,3 +37,21 @@ pub fn Cleaner.ranges_for(self, islands: Int) -> List<RadiusRange> {
 
   ranges
 }
+
+// The longest of those ranges, or none if there are none. An endless range is the longest, and of
+// equal ones the earliest wins.
+pub fn Cleaner.steadiest_range_for(self, islands: Int) -> RadiusRange? {
+  ranges = @ranges_for(islands)
+  var steadiest = try ranges.first()
+  for range in ranges[1..] {
+    if range.is_longer_than(steadiest) { steadiest = range }
+  }
+
+  steadiest
+}
+
+fn RadiusRange.is_longer_than(self, other: RadiusRange) -> Bool {
+  other_end = other.until else return false
+  end = @until else return true
+  radii.compare_sums(end, other.from, other_end, @from) > 0
+}

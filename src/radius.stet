@@ -108,6 +108,25 @@ pub fn difference(a: Radius, b: Radius) -> F64 {
   (squares / (x.ldexp(-scale) + y.ldexp(-scale))).ldexp(scale)
 }
 
+// Returns -1, 0 or 1, as a + b is less than, equal to or greater than c + d. This is exact.
+pub fn compare_sums(a: Radius, b: Radius, c: Radius, d: Radius) -> Int {
+  // Over one denominator, the sums are √p + √q and √r + √s.
+  (left, right) = (a.denominator.mul(b.denominator), c.denominator.mul(d.denominator))
+  (p, q) = (a.numerator.mul(b.denominator).mul(right), b.numerator.mul(a.denominator).mul(right))
+  (r, s) = (c.numerator.mul(d.denominator).mul(left), d.numerator.mul(c.denominator).mul(left))
+
+  // Their squares differ by whole + √x - √y.
+  (whole, x, y) = (p.add(q).sub(r).sub(s), p.mul(q).mul_int(4), r.mul(s).mul_int(4))
+  if whole.negative { -compare_roots(whole.neg(), y, x) } else { compare_roots(whole, x, y) }
+}
+
+// Compares whole + √x with √y, where nothing is negative. Their squares differ by 2 whole √x - gap.
+fn compare_roots(whole: Integer, x: Integer, y: Integer) -> Int {
+  square = whole.mul(whole)
+  gap = y.sub(x).sub(square)
+  if gap.negative { 1 } else { square.mul(x).mul_int(4).compare(gap.mul(gap)) }
+}
+
 // A square may be beyond a float's range. Dividing the radius by 2^scale brings it near 1.
 fn Radius.scale(self) -> Int {
   (@numerator.magnitude.bit_length() - @denominator.magnitude.bit_length()) / 2

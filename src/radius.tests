@@ -67,3 +67,23 @@ test "two floats' radii differ by what the floats do, even at the ends of their 
   expect (difference(a, b) - (x - y)).abs() <= (x - y).abs() * 1e-15
   expect difference(b, a) == -difference(a, b)
 }
+
+test "sums of multiples of one root compare as the multiples do" {
+  (top, bottom) = each((1, 1), (2, 1), (3, 7))
+  for i in 0..5.pow(4) {
+    multiples = [i % 5, i / 5 % 5, i / 25 % 5, i / 125]
+    radii = multiples.map(n => Radius.from_square(n * n * top * (n + 1), bottom * (n + 1)))
+    expect compare_sums(radii[0], radii[1], radii[2], radii[3])
+      == (multiples[0] + multiples[1] - multiples[2] - multiples[3]).sign()
+  }
+}
+
+test "sums that no float tells apart are still in order" {
+  // The outer two roots fall short of the inner two by about 1e-27.
+  roots = [0, 1, 2, 3].map(n => Radius.from_square(10.pow(18) + n))
+  expect compare_sums(roots[0], roots[3], roots[1], roots[2]) == -1
+  expect compare_sums(roots[2], roots[1], roots[3], roots[0]) == 1
+
+  (least, most) = (Radius.from_float(5e-324), Radius.from_float(F64.max_value()))
+  expect compare_sums(most, least, most, Radius.zero()) == 1
+}

@@ -25,6 +25,17 @@ pub fn Fraction.scaled_root(self, bits: Size) -> Integer {
   scaled.quotient.magnitude.sqrt().to_integer()
 }
 
+// Compares two lengths, each from a start to an end, by writing out their roots. Those that agree
+// to 2,000 binary places are taken as equal.
+pub fn compare_lengths(one: (Radius, Radius), other: (Radius, Radius)) -> Int {
+  gap = scaled_length(one).sub(scaled_length(other))
+  if gap.abs().compare(Integer.from_int(2)) <= 0 { 0 } else { gap.sign() }
+}
+
+fn scaled_length(ends: (Radius, Radius)) -> Integer {
+  squared(ends.1).scaled_root(2000).sub(squared(ends.0).scaled_root(2000))
+}
+
 const zero = Fraction { top: Integer.from_int(0), bottom: Integer.from_int(1) }
 
 // The places that are equally near a and b, and no nearer to any other point, are a stretch of the

@@ -1,6 +1,7 @@
 // Counting the real islands, and picking radii by their number.
 
 import alphashapes { AlphaShapes, Cleaner, InvalidLeastSize, Radius, RadiusRange }
+import random
 import ./clouds { Layout, at, cloud, grid, on_a_line, telling_radii }
 import ./model { squared }
 
@@ -48,6 +49,8 @@ test "a number of real islands can have several ranges" {
   expect cleaner.ranges_for(2) == [range(1, 3), range(4, 9)]
   expect cleaner.ranges_for(3) == [range(3, 4)]
   expect cleaner.ranges_for(each(4, -1, Int.min_value(), Int.max_value())) == []
+  expect cleaner.steadiest_range_for(2) == range(4, 9)
+  expect cleaner.steadiest_range_for(4) is none and cleaner.steadiest_range_for(-1) is none
 }
 
 test "a range goes on when one island forms just as two others join" {
@@ -91,4 +94,50 @@ test "with a least size of 1, a number has the range of the plain shapes" {
 fn holds(radii: RadiusRange, radius: Radius) -> Bool {
   radii.from.compare(radius) <= 0
     and not (radii.until is some(until) and until.compare(radius) <= 0)
+}
+
+test "of equally long ranges, the earliest is the steadiest" {
+  shapes = AlphaShapes([0, 2, 8, 10, 18, 22].map(n => at(n, n)))
+  first = RadiusRange { from: Radius.from_square(2), until: Radius.from_square(8) }
+  second = RadiusRange { from: Radius.from_square(18), until: Radius.from_square(32) }
+  expect Cleaner(shapes, 2).ranges_for(2) == [first, second]
+  expect Cleaner(shapes, 2).steadiest_range_for(2) == first
+}
+
+test "a range that's longer by less than a float can show is the steadiest" {
+  (m, nudge) = (1 << 58, each(-1, 0, 1))
+  shapes = AlphaShapes([0, 2 * m, 8 * m, 10 * m, 18 * m + nudge, 22 * m + nudge].map(n => at(n, n)))
+  ranges = Cleaner(shapes, 2).ranges_for(2)
+  expect ranges.size == 2 and Cleaner(shapes, 2).steadiest_range_for(2) == ranges[Int(nudge > 0)]
+}
+
+test "an endless range is the steadiest" {
+  shapes = AlphaShapes(on_a_line([0, 2, 1000, 1900, 2802]))
+  expect Cleaner(shapes, 2).ranges_for(1) == [range(1, 450), range(499, none)]
+  expect Cleaner(shapes, 2).steadiest_range_for(1) == range(499, none)
+}
+
+test "the steadiest range is the first of the longest" (layout: Layout, seed: Int) {
+  expect_steadiest(AlphaShapes(cloud(layout, seed.floor_mod(60), seed)))
+}
+
+// Along a slanted line, many ranges are equally long, though their ends are irrational.
+test "the steadiest range is the first of the longest, among ties" (seed: Int) {
+  var rng = random.new(seed), along = 0
+  expect_steadiest(AlphaShapes(List.filled_by(30, _ => {
+    along += 1 + rng.below(20)
+    at(along, 2 * along)
+  })))
+}
+
+fn expect_steadiest(shapes: AlphaShapes) {
+  for least_size in 2..=3 {
+    cleaner = Cleaner(shapes, least_size)
+    for wanted in -1..=30 {
+      ranges = cleaner.ranges_for(wanted)
+      spans = ranges.map(each => (each.from, each.until else Radius.from_float(1e300)))
+      longest = spans.find_where(one => spans.all(other => model.compare_lengths(one, other) >= 0))
+      expect cleaner.steadiest_range_for(wanted) == longest.map(index => ranges[index])
+    }
+  }
 }
