@@ -33,7 +33,8 @@ pub fn longest_first(filtration: Filtration, roles: EdgeRoles) -> List<Lifetime>
   proved require roles.come_from(filtration.edges)
 
   var lifetimes = of_islands(filtration, roles.bridges)
-  lifetimes.append(of_holes(filtration, roles.loops))
+  holes = openings(filtration, roles.loops, regions_by_half(filtration))
+  for opening in holes { lifetimes.push(opening.lifetime(filtration)) }
   lifetimes.sort_by(lifetime => -lifetime.length())
   lifetimes
 }
@@ -122,23 +123,48 @@ fn NamedIslands.hand_over(edit self, lost: Vertex, kept: Vertex) -> Size {
 // least number in a set, which is its root, is the triangle that closes it.
 const outside: Size = 0
 
-// This runs time backward. Each triangle is then a new hole, and taking away a loop edge merges the
-// regions on its two sides. Of those that merge at one radius, all but the last to close are the
-// holes that opened then.
-fn of_holes(filtration: Filtration, loops: Timeline) -> List<Lifetime> {
-  proved require every edge in loops.arrivals { filtration.edges.arrivals.has(edge) }
+// The triangle on each half-edge's left, by its number as a region.
+pub fn regions_by_half(filtration: Filtration) -> List<Size> {
+  claim are_regions_of(result, filtration)
 
   mesh = filtration.mesh
   triangles = filtration.triangles.arrivals
   var region_of = List.filled(2 * mesh.edge_count(), outside)
   for index, triangle in triangles {
-    invariant region_of.size == 2 * mesh.edge_count()
-      and region_of.all(region => region <= triangles.size)
+    invariant are_regions_of(region_of, filtration)
 
     for side in mesh.sides(triangle.id) { region_of[side] = triangles.size - index }
   }
 
-  var regions = UnionFind.new(), lifetimes = List<Lifetime>()
+  region_of
+}
+
+// A hole, as the edge that opens it and the region that closes it.
+pub data Opening { edge: Arrival, region: Size }
+
+pub fn Opening.lifetime(self, filtration: Filtration) -> Lifetime {
+  proved require @is_in(filtration)
+
+  (mesh, triangles) = (filtration.mesh, filtration.triangles.arrivals)
+  triangle = triangles[triangles.size - @region]
+  hole = HoleFeature { opened_by: mesh.ends(@edge.id), closed_by: mesh.corners(triangle.id) }
+  Lifetime {
+    feature: :hole(hole),
+    birth: filtration.radius(@edge.stage),
+    death: filtration.radius(triangle.stage),
+  }
+}
+
+// This runs time backward. Each triangle is then a new hole, and taking away a loop edge merges the
+// regions on its two sides. Of those that merge at one radius, all but the last to close are the
+// holes that opened then.
+pub fn openings(filtration: Filtration, loops: Timeline, region_of: [Size]) -> List<Opening> {
+  proved require every edge in loops.arrivals { filtration.edges.arrivals.has(edge) }
+  proved require are_regions_of(region_of, filtration)
+  claim every opening in result { opening.is_in(filtration) }
+
+  triangles = filtration.triangles.arrivals
+  var regions = UnionFind.new(), found = List<Opening>()
   for tied in reverse loops.arrivals.chunks_by(edge => edge.stage) {
     // Tied edges open their holes together, so all their sides are found before any is taken away.
     var walls = List<Wall>()
@@ -154,22 +180,12 @@ fn of_holes(filtration: Filtration, loops: Timeline) -> List<Lifetime> {
 
     for wall in take_away(edit regions, walls) {
       // A hole that closes at the radius where it opens is in no shape.
-      triangle = triangles[triangles.size - wall.far]
-      if triangle.stage == wall.edge.stage { continue }
-      hole = HoleFeature {
-        opened_by: mesh.ends(wall.edge.id),
-        closed_by: mesh.corners(triangle.id),
-      }
-
-      lifetimes.push(Lifetime {
-        feature: :hole(hole),
-        birth: filtration.radius(wall.edge.stage),
-        death: filtration.radius(triangle.stage),
-      })
+      if triangles[triangles.size - wall.far].stage == wall.edge.stage { continue }
+      found.push(Opening { edge: wall.edge, region: wall.far })
     }
   }
 
-  lifetimes
+  found
 }
 
 // A loop edge, and the regions on its two sides.
@@ -221,6 +237,15 @@ fn take_away(edit regions: UnionFind, walls: [Wall]) -> List<Wall> {
   }
 
   outward
+}
+
+pub spec fn are_regions_of(region_of: [Size], filtration: Filtration) -> Bool {
+  region_of.size == 2 * filtration.mesh.edge_count()
+    and every region in region_of { region <= filtration.triangles.arrivals.size }
+}
+
+pub spec fn Opening.is_in(self, filtration: Filtration) -> Bool {
+  filtration.edges.arrivals.has(@edge) and outside < @region <= filtration.triangles.arrivals.size
 }
 
 spec fn Wall.is_among(self, walls: [Wall]) -> Bool { walls.has(self) or walls.has(@turned()) }

@@ -51,10 +51,10 @@ pub fn at_stage(filtration: Filtration, stage: Stage) -> Shape {
       each.points == start[k].points and each.keeps_to_its_points()
     }
 
-    ring = from_least(shore).map(vertex => mesh.points[vertex])
-    prove every vertex in shore { start[island_of[shore[0]]].points.has(mesh.points[vertex]) }
-    prove every point in ring { start[island_of[shore[0]]].points.has(point) }
-    edit island = islands[island_of[shore[0]]]
+    (ring, owner) = (shore.ring(mesh), island_of[shore.vertices[0]])
+    prove every vertex in shore.vertices { start[owner].points.has(mesh.points[vertex]) }
+    prove every point in ring { start[owner].points.has(point) }
+    edit island = islands[owner]
     if is_hole(ring) { island.holes.push(ring) } else { island.outline = ring }
   }
 
@@ -135,12 +135,24 @@ fn least_vertices(mesh: Mesh, edges: [Arrival]) -> List<Size> {
   sets.labels(mesh.points.size)
 }
 
-// Every closed walk that has open space on its right. Each island with an edge has one around it,
-// and one in each of its holes.
-fn shores(mesh: Mesh, edges: [Arrival], triangles: [Arrival]) -> List<List<Vertex>> {
+// A closed walk that has open space on its right, and the half-edge that it sets out along.
+pub data Shore { vertices: List<Vertex>, first: HalfEdge }
+
+pub fn Shore.ring(self, mesh: Mesh) -> Ring {
+  proved require @vertices.size > 0, mesh.has_vertices(@vertices)
+
+  from_least(@vertices).map(vertex => mesh.points[vertex])
+}
+
+// Each island with an edge has one shore around it, and one in each of its holes.
+pub fn shores(mesh: Mesh, edges: [Arrival], triangles: [Arrival]) -> List<Shore> {
   proved require are_edges_of(edges, mesh)
   proved require every triangle in triangles { triangle.id < 2 * mesh.edge_count() }
-  claim every shore in result { shore.size > 0 and is_on_one_island(shore, mesh, edges) }
+  claim every shore in result {
+    mesh.has(shore.first)
+      and shore.vertices.size > 0
+      and is_on_one_island(shore.vertices, mesh, edges)
+  }
 
   var has_edge = List.filled(mesh.edge_count(), false)
   for at, edge in edges {
@@ -155,10 +167,11 @@ fn shores(mesh: Mesh, edges: [Arrival], triangles: [Arrival]) -> List<List<Verte
     for side in mesh.sides(triangle.id) { is_unwalked[twin(side)] = false }
   }
 
-  var found = List<List<Vertex>>()
+  var found = List<Shore>()
   for first in 0..is_unwalked.size {
     if is_unwalked[first] {
-      found.push(walk(mesh, has_edge, edit is_unwalked, first, proof_only(edges)))
+      vertices = walk(mesh, has_edge, edit is_unwalked, first, proof_only(edges))
+      found.push(Shore { vertices, first })
     }
   }
 
