@@ -19,11 +19,13 @@ part cleaner, laws
 
 import ./src/census { LeastSize, real_islands_by_stage, runs_of }
 import ./src/circle { Circle }
+import ./src/cleaned
 import ./src/filtration {
   Filtration, edge_has_its_radius, stages_follow_radii, stages_rise, triangle_has_its_radius,
 }
 import ./src/fraction
 import ./src/geometry
+import ./src/holes { Holes }
 import ./src/islands { EdgeRoles }
 import ./src/joins { an_edge_joins_its_ends, only_edges_join }
 import ./src/lifetimes
@@ -41,6 +43,10 @@ pub type Fraction = fraction.Fraction
 pub type Shape = shape.Shape
 pub type Island = shape.Island
 pub type Ring = shape.Ring
+
+pub type CleanedShape = cleaned.CleanedShape
+pub type RealIsland = cleaned.RealIsland
+pub type RealHole = cleaned.RealHole
 
 pub type Lifetime = lifetimes.Lifetime
 pub type Feature = lifetimes.Feature

@@ -10,12 +10,28 @@ pub InvalidLeastSize is Shown {
 }
 
 // Some alpha shapes, seen through a threshold. It borrows them, so it's cheap to try several.
-pub type Cleaner { shapes: read AlphaShapes, islands_by_stage: List<Size> }
+pub type Cleaner {
+  shapes: read AlphaShapes,
+  least_size: LeastSize,
+  islands_by_stage: List<Size>,
+  holes: Holes,
+}
 
 // An island is real if it has at least `least_size` distinct points.
 pub fn Cleaner.new(shapes: AlphaShapes, least_size: Int) -> Cleaner fails InvalidLeastSize {
   size = LeastSize.of(least_size) else fail InvalidLeastSize {}
-  Cleaner { shapes, islands_by_stage: real_islands_by_stage(shapes.filtration, size) }
+  Cleaner {
+    shapes,
+    least_size: size,
+    islands_by_stage: real_islands_by_stage(shapes.filtration, size),
+    holes: Holes(shapes.filtration, shapes.roles),
+  }
+}
+
+// The real islands at a radius, with their real holes, and the noise.
+pub fn Cleaner.shape_at(self, radius: Radius) -> CleanedShape {
+  stage = @shapes.filtration.stage_at(radius)
+  cleaned.at_stage(@shapes.filtration, @shapes.roles, @holes, @least_size, stage)
 }
 
 // The number of real islands. This takes O(log n) time, so it suits a sweep over many radii.

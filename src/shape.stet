@@ -73,7 +73,7 @@ pub fn at_stage(filtration: Filtration, stage: Stage) -> Shape {
 }
 
 // The islands, as if each were a stray at its least point, and the island of each vertex.
-fn bare_islands(mesh: Mesh, edges: [Arrival]) -> (List<Island>, List<Size>) {
+pub fn bare_islands(mesh: Mesh, edges: [Arrival]) -> (List<Island>, List<Size>) {
   proved require are_edges_of(edges, mesh), mesh.points.size <= 1 << 32
   proved require mesh.points.strictly_sorted((a, b) => a < b)
   claim are_joined_by(result.0, mesh, edges) and result.1.size == mesh.points.size
@@ -247,7 +247,7 @@ fn from_least(shore: [Vertex]) -> List<Vertex> {
 
 // A hole has a right turn whenever it passes its least point. An outline has to go around that
 // point at least once, by turning left or doubling back.
-fn is_hole(ring: [Point]) -> Bool {
+pub fn is_hole(ring: [Point]) -> Bool {
   for at, point in ring {
     if point != ring[0] { continue }
     (before, after) = (ring[(at - 1).floor_mod(ring.size)], ring[(at + 1) % ring.size])

@@ -38,6 +38,31 @@ pub fn grid(low: Int, high: Int) -> List<Point> {
   List.filled_by(side * side, i => at(low + i / side, low + i % side))
 }
 
+// The points that are `step` apart around the square from (low, low) to (high, high).
+pub fn frame(low: Int, high: Int, step: Int) -> List<Point> {
+  grid(0, (high - low) / step)
+    .map(point => at(low + point.x * step, low + point.y * step))
+    .filter(point => min(point.x, point.y) == low or max(point.x, point.y) == high)
+}
+
+// Frames inside frames, with a few gaps in them, and clumps of points anywhere among them.
+pub fn atolls(seed: Int) -> List<Point> {
+  var rng = random.new(seed), points = List<Point>()
+  for reach in [6, 18, 30] {
+    if rng.below(4) > 0 {
+      points.extend(frame(-reach, reach, 6).filter(_ => rng.below(60) > 0))
+    }
+  }
+
+  for _ in 0..rng.below(4) {
+    reach = rng.choice([1, 12, 36]) else never
+    (x, y) = (rng.below(2 * reach) - reach, rng.below(2 * reach) - reach)
+    points.extend(grid(0, rng.below(4)).map(point => at(x + point.x, y + point.y)))
+  }
+
+  points
+}
+
 pub fn on_a_line(xs: [Int]) -> List<Point> { xs.map(x => at(x, 0)) }
 
 // Each radius at which the shape changes, the float just below each, and one beyond them all.

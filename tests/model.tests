@@ -103,6 +103,25 @@ pub fn doubled_area(ring: [Point]) -> Integer {
   total
 }
 
+// Whether a ring winds around the mean of some points. That mustn't be on the ring.
+pub fn surrounds(ring: [Point], around: [Point]) -> Bool {
+  var turns = 0
+  for i, from in ring {
+    to = ring[(i + 1) % ring.size]
+    (starts_below, ends_below) = (is_below_mean(from, around), is_below_mean(to, around))
+    if starts_below == ends_below { continue }
+    var side = Integer.from_int(0)
+    for point in around { side = side.add(cross(from, to, point)) }
+    if side.negative == ends_below { turns += side.sign() }
+  }
+
+  turns != 0
+}
+
+fn is_below_mean(point: Point, others: [Point]) -> Bool {
+  others.sum(other => i128(other.y) - point.y) > 0
+}
+
 // The islands and holes of whole disks, found from which pairs and triples of them overlap (the
 // Čech complex), by the textbook reduction of its boundary matrix.
 pub data Barcode { joins: List<Fraction>, holes: List<(Fraction, Fraction)> }
