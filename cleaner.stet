@@ -9,7 +9,7 @@ pub InvalidLeastSize is Shown {
   fn text(self) -> Text { "a least size must be at least 1" }
 }
 
-// Some alpha shapes, seen through a threshold. It borrows them, so it's cheap to try several.
+// Some alpha shapes, seen through two thresholds. It borrows them, so it's cheap to try several.
 pub type Cleaner {
   shapes: read AlphaShapes,
   least_size: LeastSize,
@@ -17,14 +17,20 @@ pub type Cleaner {
   holes: Holes,
 }
 
-// An island is real if it has at least `least_size` distinct points.
-pub fn Cleaner.new(shapes: AlphaShapes, least_size: Int) -> Cleaner fails InvalidLeastSize {
+// An island is real if it has at least `least_size` distinct points. A hole of a real island is
+// real if its death minus its birth is at least `least_life`, or if another real island lies
+// anywhere inside its ring.
+pub fn Cleaner.new(
+  shapes: AlphaShapes,
+  least_size: Int,
+  least_life: Radius = Radius.zero(),
+) -> Cleaner fails InvalidLeastSize {
   size = LeastSize.of(least_size) else fail InvalidLeastSize {}
   Cleaner {
     shapes,
     least_size: size,
     islands_by_stage: real_islands_by_stage(shapes.filtration, size),
-    holes: Holes(shapes.filtration, shapes.roles),
+    holes: Holes(shapes.filtration, shapes.roles, least_life),
   }
 }
 

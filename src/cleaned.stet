@@ -29,15 +29,15 @@ pub fn at_stage(
   mesh = filtration.mesh
   edges = filtration.edges.arrived_by(stage)
   var (cleaned, island_of) = without_rings(mesh, edges, least_size)
-  closers = holes.closers_at(roles, stage)
+  spaces = holes.spaces_at(filtration, roles, stage, island_of)
   for shore in shores(mesh, edges, filtration.triangles.arrived_by(stage)) {
     owner = island_of[shore.vertices[0]] else continue
     ring = shore.ring(mesh)
     edit island = cleaned.islands[owner]
-    if is_hole(ring) {
-      island.holes.push(RealHole { ring, lifetime: holes.beside(shore.first, closers, filtration) })
-    } else {
+    if not is_hole(ring) {
       island.outline = ring
+    } else if holes.real_beside(shore.first, owner, spaces) is some(opening) {
+      island.holes.push(RealHole { ring, lifetime: opening.lifetime(filtration) })
     }
   }
 

@@ -1,41 +1,83 @@
-// Matches each hole of a shape with its entry in the list of births and deaths.
+// Which holes of the real islands are real, and their entries in the list of births and deaths.
 
 import graph { UnionFind }
 import ./filtration { Filtration }
 import ./islands { EdgeRoles }
 import ./lifetimes { Lifetime, Opening, openings, regions_by_half }
 import ./mesh { HalfEdge, half_of, twin }
+import ./radius { Radius, compare_sums }
 import ./timeline { Arrival, Stage }
 
 // Regions are numbered as in lifetimes.stet. A hole is listed under the region that closes it.
-pub type Holes { region_of: List<Size>, by_region: List<Opening?> }
+pub type Holes { region_of: List<Size>, by_region: List<Hole?> }
 
-pub fn Holes.new(filtration: Filtration, roles: EdgeRoles) -> Holes {
+type Hole { opening: Opening, lasts: Bool }
+
+pub fn Holes.new(filtration: Filtration, roles: EdgeRoles, least_life: Radius) -> Holes {
   region_of = regions_by_half(filtration)
-  var by_region = List<Opening?>.filled(filtration.triangles.arrivals.size + 1, none)
+  var by_region = List<Hole?>.filled(filtration.triangles.arrivals.size + 1, none)
   for opening in openings(filtration, roles.loops, region_of) {
-    by_region[opening.region] = opening
+    by_region[opening.region] = Hole {
+      opening,
+      lasts: lasts(opening.lifetime(filtration), least_life),
+    }
   }
 
   Holes { region_of, by_region }
 }
 
-// For each region, the one that closes the hole that it's part of at a stage.
-pub fn Holes.closers_at(self, roles: EdgeRoles, stage: Stage) -> List<Size> {
+fn lasts(life: Lifetime, least_life: Radius) -> Bool {
+  death = life.death else return true
+  compare_sums(death, Radius.zero(), life.birth, least_life) >= 0
+}
+
+// The open spaces of one stage. For each region, `closers` has the one that closes its hole.
+// A face is what a space becomes if the noise is taken out of it, so it takes in the noise's own
+// holes. Faces are named by their least regions, and each has the last real island that it borders.
+pub type Spaces { closers: List<Size>, faces: List<Size>, last_islands: List<Size> }
+
+// `island_of` has each vertex's real island, and those are numbered in order of their least points.
+pub fn Holes.spaces_at(
+  self,
+  filtration: Filtration,
+  roles: EdgeRoles,
+  stage: Stage,
+  island_of: [Size?],
+) -> Spaces {
+  (mesh, loops, bridges) = (filtration.mesh, roles.loops, roles.bridges)
   var regions = UnionFind.new()
-  for edge in roles.loops.arrivals[roles.loops.count_by(stage)..] {
-    @merge_sides(edit regions, edge)
+  for edge in loops.arrivals[loops.count_by(stage)..] { @merge_sides(edit regions, edge) }
+  closers = regions.labels(@by_region.size)
+
+  for edge in loops.arrived_by(stage) {
+    if island_of[mesh.origin(half_of(edge.id))] is none { @merge_sides(edit regions, edge) }
   }
 
-  regions.labels(@by_region.size)
+  // The bridges that are still to come join up all the islands. So if a face has a real island in
+  // it, one of them leads from that island into the face.
+  faces = regions.labels(@by_region.size)
+  var last_islands = List.filled(faces.size, Size(0))
+  for bridge in bridges.arrivals[bridges.count_by(stage)..] {
+    (a, b) = mesh.vertices(bridge.id)
+    edit last = last_islands[faces[@region_of[half_of(bridge.id)]]]
+    for end in [a, b] {
+      if island_of[end] is some(island) { last = max(last, island) }
+    }
+  }
+
+  Spaces { closers, faces, last_islands }
 }
 
 fn Holes.merge_sides(self, edit regions: UnionFind, edge: Arrival) {
   _ = regions.union(@region_of[half_of(edge.id)], @region_of[twin(half_of(edge.id))])
 }
 
-// The lifetime of the hole on a half-edge's right.
-pub fn Holes.beside(self, half: HalfEdge, closers: [Size], filtration: Filtration) -> Lifetime {
-  opening = @by_region[closers[@region_of[twin(half)]]] else panic("each open hole is listed")
-  opening.lifetime(filtration)
+// The hole on the right of a real island's half-edge, if that hole is real.
+pub fn Holes.real_beside(self, half: HalfEdge, island: Size, spaces: Spaces) -> Opening? {
+  region = @region_of[twin(half)]
+  hole = @by_region[spaces.closers[region]] else panic("each open hole is listed")
+
+  // An island comes before all those that lie inside it.
+  surrounds_another = spaces.last_islands[spaces.faces[region]] > island
+  if hole.lasts or surrounds_another { hole.opening } else { none }
 }

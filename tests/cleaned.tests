@@ -1,10 +1,10 @@
 // The cleaned shape: its real islands, their real holes, and the noise.
 
 import alphashapes {
-  AlphaShapes, CleanedShape, Cleaner, Lifetime, Radius, RealHole, RealIsland, Ring, Shape,
+  AlphaShapes, CleanedShape, Cleaner, Lifetime, Point, Radius, RealHole, RealIsland, Ring, Shape,
 }
 import random
-import ./clouds { Layout, at, atolls, cloud, grid, on_a_line }
+import ./clouds { Layout, at, atolls, cloud, frame, grid, on_a_line }
 import ./model
 
 test "with no points, the cleaned shape is empty" {
@@ -35,6 +35,64 @@ test "each square of a grid has its own lifetime" {
   }
 }
 
+test "a hole is real if it lasts exactly the least life, and not if it falls short by a hair" {
+  (a, b, c, d, far) = (at(0, 0), at(6, 0), at(6, 8), at(0, 8), at(26, 0))
+  (shapes, radius) = (AlphaShapes([a, b, c, d, far]), Radius.from_float(4.5))
+  lifetime = shapes.lifetimes().first_where(life => life.feature is :hole(_)) else never
+  expect lifetime.birth == Radius.from_int(4) and lifetime.death == Radius.from_int(5)
+
+  filled = RealIsland { points: [a, d, b, c], outline: [a, b, c, d], holes: [] }
+  pierced = RealIsland { ..filled, holes: [RealHole { ring: [a, d, c, b], lifetime }] }
+  expect Cleaner(shapes, 4, Radius.from_int(1)).shape_at(radius)
+    == CleanedShape { islands: [pierced], noise: [far] }
+  expect Cleaner(shapes, 4, Radius.from_square(10.pow(18) + 1, 10.pow(18))).shape_at(radius)
+    == CleanedShape { islands: [filled], noise: [far] }
+  expect Cleaner(shapes, 5, Radius.zero()).shape_at(radius)
+    == CleanedShape { islands: [], noise: [a, d, b, c, far] }
+}
+
+test "when a hole splits, each part is judged by its own life" {
+  brief = [at(0, 8), at(6, 10), at(6, 0)]
+  lasting = [at(6, 0), at(6, 10), at(10, 12), at(14, 12), at(18, 8), at(12, 0)]
+  (shapes, five) = (AlphaShapes(brief[..] + lasting + [at(0, 0), at(18, 0)]), Radius.from_int(5))
+  all = Cleaner(shapes, 1, Radius.zero()).shape_at(five).islands.flat_map(island => island.holes)
+  expect all.map(hole => hole.ring) == shapes.shape_at(five).holes()
+  expect all.map(hole => (hole.ring, hole.lifetime.birth))
+    == [(brief, five), (lasting, Radius.from_int(4))]
+  expect all[1].lifetime.death == Radius.from_square(37 * 37, 6 * 6)
+  expect Cleaner(shapes, 1, Radius.from_int(1)).shape_at(five).islands[0].holes == [all[1]]
+}
+
+// The numbers of points and holes of each real island, and the noise, where no hole lasts.
+fn with_brief_holes(points: [Point], least_size: Int) -> (List<(Int, Int)>, List<Point>) {
+  shapes = AlphaShapes(points)
+  cleaned = Cleaner(shapes, least_size, Radius.from_int(100)).shape_at(Radius.from_int(5))
+  (cleaned.islands.map(island => (island.points.size, island.holes.size)), cleaned.noise)
+}
+
+test "a brief hole is real if a real island lies in it" {
+  inner = [at(14, 15), at(16, 15)]
+  expect with_brief_holes(frame(0, 30, 10) + inner, 2) == ([(12, 1), (2, 0)], [])
+  expect with_brief_holes(frame(0, 30, 10) + inner, 3) == ([(12, 0)], inner)
+}
+
+test "so it is if that island is a stray" {
+  expect with_brief_holes(frame(0, 30, 10) + [at(15, 15)], 1) == ([(12, 1), (1, 0)], [])
+}
+
+test "so it is if a ring of noise lies between them" {
+  points = frame(0, 30, 10) + frame(-20, 50, 10) + grid(14, 17)
+  expect with_brief_holes(points, 13) == ([(28, 1), (16, 0)], frame(0, 30, 10))
+  expect with_brief_holes(points, 17) == ([(28, 0)], (frame(0, 30, 10) + grid(14, 17)).sorted())
+}
+
+test "a real island keeps just the hole that it lies in" {
+  rooms = frame(0, 30, 10) + frame(0, 30, 10).map(point => at(point.x + 30, point.y))
+  shapes = AlphaShapes(rooms + [at(44, 15), at(46, 15), at(15, 15)])
+  cleaned = Cleaner(shapes, 2, Radius.from_int(100)).shape_at(Radius.from_int(5))
+  expect cleaned.islands[0].holes.map(hole => hole.ring[0]) == [at(30, 0)]
+}
+
 test "a cleaned shape is the plain one, less what isn't real" (layout: Layout, seed: Int) {
   expect_as_modeled(AlphaShapes(cloud(layout, seed.floor_mod(25), seed)), seed)
 }
@@ -51,9 +109,14 @@ fn expect_as_modeled(shapes: AlphaShapes, seed: Int) {
     radius = rng.choice(radii + lifetimes.filter_map(hole_birth)) else never
     plain = shapes.shape_at(radius)
     least_size = (rng.choice(plain.islands)?.points.size else 1) + rng.below(2)
-    cleaner = Cleaner(shapes, least_size)
+    alive = lifetimes.filter(life => is_alive(life, radius))
+
+    // The least life is zero, beyond every hole's, or within a rounding of one hole's.
+    lengths = alive.filter(life => life.feature is :hole(_)).map(life => life.length())
+    least_life = Radius.from_float(rng.choice(lengths.first_items(3) + [0.0, 1e300]) else never)
+    cleaner = Cleaner(shapes, least_size, least_life)
     cleaned = cleaner.shape_at(radius)
-    expect cleaned == modeled(plain, lifetimes.filter(life => is_alive(life, radius)), least_size)
+    expect cleaned == modeled(plain, alive, least_size, least_life)
     expect cleaned.islands.size == cleaner.island_count_at(radius)
     expect (cleaned.islands.flat_map(island => island.points) + cleaned.noise).sorted()
       == shapes.points()
@@ -69,7 +132,7 @@ fn is_alive(life: Lifetime, radius: Radius) -> Bool {
 }
 
 // The rules, word for word. It finds what's inside a ring from the coordinates alone.
-fn modeled(plain: Shape, alive: [Lifetime], least_size: Int) -> CleanedShape {
+fn modeled(plain: Shape, alive: [Lifetime], least_size: Int, least_life: Radius) -> CleanedShape {
   real = plain.islands.filter(island => island.points.size >= least_size)
   small = plain.islands.filter(island => island.points.size < least_size)
   var entries = Map<Ring, Lifetime>(), islands = List<RealIsland>()
@@ -83,7 +146,16 @@ fn modeled(plain: Shape, alive: [Lifetime], least_size: Int) -> CleanedShape {
   }
 
   for island in real {
-    holes = island.holes.map(ring => RealHole { ring, lifetime: entries[ring] })
+    var holes = List<RealHole>()
+    for ring in island.holes {
+      lifetime = entries[ring]
+      life = (lifetime.birth, lifetime.death else panic("every hole closes"))
+      if model.compare_lengths(life, (Radius.zero(), least_life)) >= 0
+          or real.any(other => other != island and model.surrounds(ring, other.points[..1])) {
+        holes.push(RealHole { ring, lifetime })
+      }
+    }
+
     islands.push(RealIsland { points: island.points, outline: island.outline, holes })
   }
 
