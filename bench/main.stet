@@ -1,10 +1,12 @@
 // Times the package on large sets, and checks that its answers still agree with each other there.
 // Its argument is the number of points, which is a million if it's left out.
 
-import alphashapes { AlphaShapes, Lifetime, Point, Radius }
+import alphashapes { AlphaShapes, Cleaner, Lifetime, Point, Radius }
 import random
 
 type Layout = scattered | crowded | grid | parabola | line | full_range
+
+const least_size = 5
 
 fn points_in(layout: Layout, count: Size) -> List<Point> {
   var rng = random.new(1)
@@ -19,7 +21,7 @@ fn points_in(layout: Layout, count: Size) -> List<Point> {
   })
 }
 
-// Returns whether the shape, the counts and the lifetimes agreed.
+// Returns whether the shapes, the counts, the ranges and the lifetimes agreed.
 fn measure(layout: Layout, count: Size) -> Bool {
   points = points_in(layout, count)
   start = Clock.monotonic()
@@ -30,8 +32,18 @@ fn measure(layout: Layout, count: Size) -> Bool {
   traced = Clock.monotonic()
   lifetimes = shapes.lifetimes()
   listed = Clock.monotonic()
-  times = [built - start, traced - built, listed - traced].map(time => "{time.ms()} ms")
-  print_row(layout.name, times)
+  cleaner = Cleaner(shapes, least_size, Radius.from_float(0.1))
+  steadiest = cleaner.steadiest_range_for(cleaner.island_count_at(radius))
+  ranged = Clock.monotonic()
+  cleaned = cleaner.shape_at(radius)
+  times = [
+    built - start,
+    traced - built,
+    listed - traced,
+    ranged - listed,
+    Clock.monotonic() - ranged,
+  ]
+  print_row(layout.name, times.map(time => "{time.ms()} ms"))
 
   counts = shapes.counts_at(radius)
   alive = lifetimes.filter(life => is_alive(life, radius))
@@ -39,6 +51,11 @@ fn measure(layout: Layout, count: Size) -> Bool {
     and shape.holes().size == counts.holes
     and alive.count(life => life.feature is :island(_)) == counts.islands
     and alive.count(life => life.feature is :hole(_)) == counts.holes
+    and cleaned.islands.size == shape.islands.count(island => island.points.size >= least_size)
+    and cleaned.islands.sum(island => island.points.size) + cleaned.noise.size == counts.vertices
+    and cleaned.islands.all(island => island.holes.all(hole => is_alive(hole.lifetime, radius)))
+    and steadiest is some(range)
+    and cleaner.island_count_at(range.from) == cleaned.islands.size
 }
 
 fn is_alive(life: Lifetime, radius: Radius) -> Bool {
@@ -56,7 +73,7 @@ fn main() -> u8 {
     return 2
   }
 
-  print_row("", ["new", "shape_at", "lifetimes"])
+  print_row("", ["new", "shape_at", "lifetimes", "ranges", "cleaned"])
   for layout in Layout.all {
     if not measure(layout, count) {
       Log.line("the answers disagree")
