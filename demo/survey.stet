@@ -1,4 +1,4 @@
-// Made-up observations: nests on an atoll and two islets.
+// Made-up observations: nests on an atoll and two islets, and a few false sightings.
 
 import alphashapes { Point }
 import random
@@ -6,7 +6,16 @@ import random
 pub const width = 400
 pub const height = 300
 
-pub fn nests() -> List<Point> {
+pub fn sightings() -> List<Point> { nests() + false_sightings() }
+
+// The first is in the lagoon, and the rest are at sea.
+pub fn false_sightings() -> List<Point> {
+  [(128, 146), (8, 20), (14, 28), (12, 288), (215, 8), (232, 292), (394, 140), (396, 6)].map(
+    ((x, y)) => Point { x, y }
+  )
+}
+
+fn nests() -> List<Point> {
   var rng = random.new(7)
   List.filled_by(1600, _ => Point { x: rng.below(width), y: rng.below(height) }).filter(is_on_land)
 }
