@@ -17,7 +17,7 @@ must be proved
 
 part cleaner, laws
 
-import ./src/census { LeastSize, real_islands_by_stage, runs_of }
+import ./src/census { LeastSize, Run, are_counted, real_islands_by_stage, runs_of }
 import ./src/circle { Circle }
 import ./src/cleaned
 import ./src/filtration {

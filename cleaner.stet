@@ -16,6 +16,9 @@ pub type Cleaner {
   islands_by_stage: List<Size>,
   holes: Holes,
 }
+  claim @islands_by_stage.size == @shapes.filtration.last_stage() + 1
+  claim are_counted(@islands_by_stage, @shapes.filtration, @least_size)
+  claim @holes.are_of(@shapes.filtration)
 
 // An island is real if it has at least `least_size` distinct points. A hole of a real island is
 // real if its death minus its birth is at least `least_life`, or if another real island lies
@@ -25,6 +28,11 @@ pub fn Cleaner.new(
   least_size: Int,
   least_life: Radius = Radius.zero(),
 ) -> Cleaner fails InvalidLeastSize {
+  claim fails == (least_size < 1)
+  claim if succeeds {
+    identical(result.shapes, shapes) and result.least_size == least_size
+  }
+
   size = LeastSize.of(least_size) else fail InvalidLeastSize {}
   Cleaner {
     shapes,
@@ -48,9 +56,27 @@ pub fn Cleaner.island_count_at(self, radius: Radius) -> Int {
 // All the radii that give exactly this many real islands, in increasing order. No range is empty,
 // and no two touch.
 pub fn Cleaner.ranges_for(self, islands: Int) -> List<RadiusRange> {
+  claim every radius: Radius {
+    if @island_count_at(radius) returns count {
+      (count == islands) == any range in result { range.has(radius) }
+    }
+  }
+
+  claim every range in result { range.has(range.from) }
+  claim every j in 0..result.size {
+    every i in 0..j {
+      result[i].until is some(until) and not result[j].from.is_at_most(until)
+    }
+  }
+
   filtration = @shapes.filtration
   var ranges = List<RadiusRange>()
-  for run in runs_of(@islands_by_stage, islands) {
+  runs = runs_of(@islands_by_stage, islands)
+  proof stages_rise(filtration)
+  for at, run in runs {
+    invariant ranges.size == at
+    invariant every i, range in ranges { range.spans(runs[i], filtration) }
+
     ranges.push(RadiusRange {
       from: filtration.radius(run.from),
       until: if run.until > filtration.last_stage() { none } else { filtration.radius(run.until) },
@@ -76,4 +102,14 @@ fn RadiusRange.is_longer_than(self, other: RadiusRange) -> Bool {
   other_end = other.until else return false
   end = @until else return true
   radii.compare_sums(end, other.from, other_end, @from) > 0
+}
+
+spec fn RadiusRange.spans(self, run: Run, filtration: Filtration) -> Bool {
+  run.from <= filtration.last_stage()
+    and @from.squared() == filtration.squared_at(run.from)
+    and if run.until > filtration.last_stage() {
+      @until is none
+    } else {
+      @until is some(until) and until.squared() == filtration.squared_at(run.until)
+    }
 }

@@ -2,18 +2,37 @@
 
 import graph { UnionFind }
 import ./filtration { Filtration }
-import ./timeline { Stage }
+import ./joins { are_edges_of, least_joined }
+import ./mesh { Mesh }
+import ./timeline { Arrival, Stage }
 
 pub type LeastSize = Int where it >= 1
 
 // The result has a count for each stage.
 pub fn real_islands_by_stage(filtration: Filtration, least_size: LeastSize) -> List<Size> {
-  mesh = filtration.mesh
+  claim result.size == filtration.last_stage() + 1 and are_counted(result, filtration, least_size)
+
+  (mesh, edges) = (filtration.mesh, filtration.edges.arrivals)
 
   // An island's size is kept at its least vertex, and its other vertices have zero.
   var islands = UnionFind.new(), sizes = List.filled(mesh.points.size, Size(1))
   var real = sizes.count(size => size >= least_size), counts = List<Size>()
-  for edge in filtration.edges.arrivals {
+  proof no_edges(mesh, edges[..0], least_size)
+  for at, edge in edges {
+    spec done = edges[..at]
+
+    invariant sizes.size == mesh.points.size and real == real_count(mesh, done, least_size)
+    invariant every vertex in 0..mesh.points.size {
+      islands.smallest_in_set(vertex) == least_joined(mesh, done, vertex)
+    }
+
+    invariant every vertex, size in sizes { size == island_size(mesh, done, vertex) }
+    invariant counts.size == if at == 0 { 0 } else { edges[at - 1].stage }
+    invariant are_counted(counts, filtration, least_size)
+
+    proof sizes_add_up(mesh, edges, at)
+    proof one_more_edge(mesh, edges, at, least_size)
+
     // A stage is only counted once all of its edges are in.
     counts.grow_to(edge.stage, real)
     ends = mesh.vertices(edge.id)
@@ -35,14 +54,113 @@ pub data Run { from: Stage, until: Stage }
 
 // Each longest run of stages that have the wanted count, in order.
 pub fn runs_of(counts: [Size], wanted: Int) -> List<Run> {
-  var runs = List<Run>(), from: Stage = 0
+  claim every run in result { run.from < run.until <= counts.size }
+  claim every j in 0..result.size {
+    every i in 0..j { result[i].until < result[j].from }
+  }
+
+  claim every stage, count in counts {
+    (count == wanted) == any run in result { run.from <= stage < run.until }
+  }
+
+  var runs = List<Run>()
   for stage, count in counts {
-    if count != wanted {
-      from = stage + 1
-    } else if stage + 1 == counts.size or counts[stage + 1] != wanted {
-      runs.push(Run { from, until: stage + 1 })
+    invariant every run in runs { run.from < run.until <= stage }
+    invariant every j in 0..runs.size {
+      every i in 0..j { runs[i].until < runs[j].from }
+    }
+
+    invariant every at in 0..stage {
+      (counts[at] == wanted) == any run in runs { run.from <= at < run.until }
+    }
+
+    if count != wanted { continue }
+    if edit runs.last() is some(last) and last.until == stage {
+      last.until += 1
+    } else {
+      runs.push(Run { from: stage, until: stage + 1 })
     }
   }
 
   runs
+}
+
+// The rest is only for claims.
+
+pub spec fn are_counted(counts: [Size], filtration: Filtration, least_size: Int) -> Bool {
+  every stage, count in counts {
+    count == real_count(filtration.mesh, filtration.edges.arrived_by(stage), least_size)
+  }
+}
+
+// How many vertices have this one as the least of their island.
+pub spec fn island_size(mesh: Mesh, edges: [Arrival], least: Int) -> Int {
+  require are_edges_of(edges, mesh)
+
+  range_list(0, mesh.points.size).count(vertex => least_joined(mesh, edges, vertex) == least)
+}
+
+pub spec fn real_count(mesh: Mesh, edges: [Arrival], least_size: Int) -> Int {
+  require are_edges_of(edges, mesh)
+
+  range_list(0, mesh.points.size).count(vertex => island_size(mesh, edges, vertex) >= least_size)
+}
+
+proof fn no_edges(mesh: Mesh, edges: [Arrival], least_size: Int) {
+  require edges.is_empty()
+  claim every vertex in 0..mesh.points.size { island_size(mesh, edges, vertex) == 1 }
+  claim real_count(mesh, edges, least_size) == if least_size <= 1 { mesh.points.size } else { 0 }
+}
+
+// An edge between two islands puts all their points under the lesser of their least vertices.
+proof fn sizes_add_up(mesh: Mesh, edges: [Arrival], at: Int) {
+  require are_edges_of(edges, mesh), 0 <= at < edges.size
+
+  spec (before, after, ends) = (edges[..at], edges[..at + 1], mesh.vertices(edges[at].id))
+  spec (a, b) = (least_joined(mesh, before, ends.0), least_joined(mesh, before, ends.1))
+  spec (x, y) = (island_size(mesh, before, a), island_size(mesh, before, b))
+  claim every vertex in 0..mesh.points.size {
+    island_size(mesh, after, vertex)
+      == if a == b or (vertex != a and vertex != b) {
+        island_size(mesh, before, vertex)
+      } else if vertex == min(a, b) {
+        x + y
+      } else {
+        0
+      }
+  }
+}
+
+proof fn one_more_edge(mesh: Mesh, edges: [Arrival], at: Int, least_size: Int) {
+  require are_edges_of(edges, mesh), 0 <= at < edges.size, least_size >= 1
+
+  spec (before, after, ends) = (edges[..at], edges[..at + 1], mesh.vertices(edges[at].id))
+  spec (a, b) = (least_joined(mesh, before, ends.0), least_joined(mesh, before, ends.1))
+  spec (x, y) = (island_size(mesh, before, a), island_size(mesh, before, b))
+  spec gain = Int(x + y >= least_size) - Int(x >= least_size) - Int(y >= least_size)
+  claim real_count(mesh, after, least_size)
+    == real_count(mesh, before, least_size) + if a == b { 0 } else { gain }
+
+  sizes_add_up(mesh, edges, at)
+  vertices = range_list(0, mesh.points.size)
+  if a == b {
+    count_same(
+      vertices,
+      v => island_size(mesh, before, v) >= least_size,
+      v => island_size(mesh, after, v) >= least_size,
+    )
+  } else {
+    count_differs_at(
+      vertices,
+      max(a, b),
+      v => island_size(mesh, before, v) >= least_size,
+      v => v != max(a, b) and island_size(mesh, before, v) >= least_size,
+    )
+    count_differs_at(
+      vertices,
+      min(a, b),
+      v => v != max(a, b) and island_size(mesh, before, v) >= least_size,
+      v => island_size(mesh, after, v) >= least_size,
+    )
+  }
 }

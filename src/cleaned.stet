@@ -5,6 +5,7 @@ import ./filtration { Filtration }
 import ./geometry { Point }
 import ./holes { Holes }
 import ./islands { EdgeRoles }
+import ./joins { are_edges_of }
 import ./lifetimes { Lifetime }
 import ./mesh { Mesh }
 import ./shape { Ring, bare_islands, is_hole, shores }
@@ -26,6 +27,8 @@ pub fn at_stage(
   least_size: LeastSize,
   stage: Stage,
 ) -> CleanedShape {
+  proved require holes.are_of(filtration), roles.come_from(filtration.edges)
+
   mesh = filtration.mesh
   edges = filtration.edges.arrived_by(stage)
   var (cleaned, island_of) = without_rings(mesh, edges, least_size)
@@ -36,8 +39,8 @@ pub fn at_stage(
     edit island = cleaned.islands[owner]
     if not is_hole(ring) {
       island.outline = ring
-    } else if holes.real_beside(shore.first, owner, spaces) is some(opening) {
-      island.holes.push(RealHole { ring, lifetime: opening.lifetime(filtration) })
+    } else if holes.real_beside(shore.first, owner, spaces, filtration) is some(lifetime) {
+      island.holes.push(RealHole { ring, lifetime })
     }
   }
 
@@ -51,6 +54,13 @@ fn without_rings(
   edges: [Arrival],
   least_size: LeastSize,
 ) -> (CleanedShape, List<Size?>) {
+  proved require are_edges_of(edges, mesh), mesh.points.size <= 1 << 32
+  proved require mesh.points.strictly_sorted((a, b) => a < b)
+  claim result.1.size == mesh.points.size
+  claim every place in result.1 {
+    if place is some(k) { k < result.0.islands.size }
+  }
+
   (bare, bare_of) = bare_islands(mesh, edges)
   var islands = List<RealIsland>(), places = List<Size?>()
   for island in take bare {

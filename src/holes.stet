@@ -3,7 +3,7 @@
 import graph { UnionFind }
 import ./filtration { Filtration }
 import ./islands { EdgeRoles }
-import ./lifetimes { Lifetime, Opening, openings, regions_by_half }
+import ./lifetimes { Lifetime, Opening, are_regions_of, openings, regions_by_half }
 import ./mesh { HalfEdge, half_of, twin }
 import ./radius { Radius, compare_sums }
 import ./timeline { Arrival, Stage }
@@ -14,9 +14,14 @@ pub type Holes { region_of: List<Size>, by_region: List<Hole?> }
 type Hole { opening: Opening, lasts: Bool }
 
 pub fn Holes.new(filtration: Filtration, roles: EdgeRoles, least_life: Radius) -> Holes {
+  proved require roles.come_from(filtration.edges)
+  claim result.are_of(filtration)
+
   region_of = regions_by_half(filtration)
   var by_region = List<Hole?>.filled(filtration.triangles.arrivals.size + 1, none)
   for opening in openings(filtration, roles.loops, region_of) {
+    invariant are_listed(by_region, filtration)
+
     by_region[opening.region] = Hole {
       opening,
       lasts: lasts(opening.lifetime(filtration), least_life),
@@ -44,6 +49,10 @@ pub fn Holes.spaces_at(
   stage: Stage,
   island_of: [Size?],
 ) -> Spaces {
+  proved require @are_of(filtration), roles.come_from(filtration.edges)
+  proved require island_of.size == filtration.mesh.points.size
+  claim result.are_of(filtration)
+
   (mesh, loops, bridges) = (filtration.mesh, roles.loops, roles.bridges)
   var regions = UnionFind.new()
   for edge in loops.arrivals[loops.count_by(stage)..] { @merge_sides(edit regions, edge) }
@@ -69,15 +78,43 @@ pub fn Holes.spaces_at(
 }
 
 fn Holes.merge_sides(self, edit regions: UnionFind, edge: Arrival) {
+  proved require 2 * edge.id + 1 < @region_of.size, every region in @region_of { region < 1 << 32 }
+
   _ = regions.union(@region_of[half_of(edge.id)], @region_of[twin(half_of(edge.id))])
 }
 
-// The hole on the right of a real island's half-edge, if that hole is real.
-pub fn Holes.real_beside(self, half: HalfEdge, island: Size, spaces: Spaces) -> Opening? {
+// The lifetime of the hole on the right of a real island's half-edge, if that hole is real.
+pub fn Holes.real_beside(
+  self,
+  half: HalfEdge,
+  island: Size,
+  spaces: Spaces,
+  filtration: Filtration,
+) -> Lifetime? {
+  proved require @are_of(filtration), spaces.are_of(filtration), filtration.mesh.has(half)
+
   region = @region_of[twin(half)]
   hole = @by_region[spaces.closers[region]] else panic("each open hole is listed")
 
   // An island comes before all those that lie inside it.
   surrounds_another = spaces.last_islands[spaces.faces[region]] > island
-  if hole.lasts or surrounds_another { hole.opening } else { none }
+  if hole.lasts or surrounds_another { hole.opening.lifetime(filtration) } else { none }
+}
+
+// The rest is only for claims.
+
+pub spec fn Holes.are_of(self, filtration: Filtration) -> Bool {
+  are_regions_of(@region_of, filtration) and are_listed(@by_region, filtration)
+}
+
+spec fn are_listed(by_region: [Hole?], filtration: Filtration) -> Bool {
+  by_region.size == filtration.triangles.arrivals.size + 1 and every listed in by_region {
+    if listed is some(hole) { hole.opening.is_in(filtration) }
+  }
+}
+
+pub spec fn Spaces.are_of(self, filtration: Filtration) -> Bool {
+  @closers.size == @faces.size == @last_islands.size == filtration.triangles.arrivals.size + 1
+    and (every closer in @closers { closer < @closers.size })
+    and every face in @faces { face < @faces.size }
 }
