@@ -44,6 +44,9 @@ pub fn Cleaner.new(
 
 // The real islands at a radius, with their real holes, and the noise.
 pub fn Cleaner.shape_at(self, radius: Radius) -> CleanedShape {
+  // laws.stet says which points each island has, and which are noise.
+  claim if @island_count_at(radius) returns count { result.islands.size == count }
+
   stage = @shapes.filtration.stage_at(radius)
   cleaned.at_stage(@shapes.filtration, @shapes.roles, @holes, @least_size, stage)
 }
@@ -89,6 +92,14 @@ pub fn Cleaner.ranges_for(self, islands: Int) -> List<RadiusRange> {
 // The longest of those ranges, or none if there are none. An endless range is the longest, and of
 // equal ones the earliest wins.
 pub fn Cleaner.steadiest_range_for(self, islands: Int) -> RadiusRange? {
+  claim if @ranges_for(islands) returns all {
+    if result is some(chosen) {
+      any range in all { identical(range, chosen) }
+    } else {
+      all.is_empty()
+    }
+  }
+
   ranges = @ranges_for(islands)
   var steadiest = try ranges.first()
   for range in ranges[1..] {

@@ -150,3 +150,48 @@ pub proof fn order_and_repeats_change_nothing(these: [Point], those: [Point]) {
 
   same_members_sorted(in_order(these), in_order(those), (a, b) => a < b)
 }
+
+pub proof fn the_large_islands_are_real_and_the_rest_are_noise(
+  shapes: AlphaShapes,
+  least_size: Int,
+  least_life: Radius,
+  radius: Radius,
+) {
+  claim if Cleaner.new(shapes, least_size, least_life) returns cleaner {
+    if cleaner.shape_at(radius) returns drawn and shapes.shape_at(radius) returns plain {
+      drawn.sorts_out(plain.islands, shapes.points(), least_size)
+    }
+  }
+
+  if Cleaner.new(shapes, least_size, least_life) returns cleaner
+      and cleaner.shape_at(radius) returns drawn
+      and shapes.shape_at(radius) returns plain
+      and shapes.filtration.stage_at(radius) returns stage
+      and shape.bare_islands(
+        shapes.filtration.mesh,
+        shapes.filtration.edges.arrived_by(stage),
+      ) returns bare {
+    cleaned.only_points_matter(drawn, bare.0, plain.islands, shapes.points(), least_size)
+  }
+}
+
+pub proof fn each_point_is_on_one_real_island_or_is_noise(
+  shapes: AlphaShapes,
+  least_size: Int,
+  least_life: Radius,
+  radius: Radius,
+) {
+  claim if Cleaner.new(shapes, least_size, least_life) returns cleaner {
+    if cleaner.shape_at(radius) returns drawn { drawn.shares_out(shapes.points()) }
+  }
+}
+
+pub proof fn a_range_has_just_the_radii_whose_shapes_have_its_number(
+  cleaner: Cleaner,
+  islands: Int,
+  radius: Radius,
+) {
+  claim if cleaner.ranges_for(islands) returns ranges and cleaner.shape_at(radius) returns drawn {
+    (drawn.islands.size == islands) == any range in ranges { range.has(radius) }
+  }
+}

@@ -1,14 +1,14 @@
 // The shape of one radius, with its noise set apart.
 
-import ./census { LeastSize }
+import ./census { LeastSize, island_size, real_count }
 import ./filtration { Filtration }
 import ./geometry { Point }
 import ./holes { Holes }
 import ./islands { EdgeRoles }
-import ./joins { are_edges_of }
+import ./joins { are_edges_of, least_joined, the_least_is_its_own }
 import ./lifetimes { Lifetime }
 import ./mesh { Mesh }
-import ./shape { Ring, bare_islands, is_hole, shores }
+import ./shape { Island, Ring, are_joined_by, bare_islands, is_hole, shores }
 import ./timeline { Arrival, Stage }
 
 // The islands are in order of their least points. The noise is all the other points, in order.
@@ -28,12 +28,22 @@ pub fn at_stage(
   stage: Stage,
 ) -> CleanedShape {
   proved require holes.are_of(filtration), roles.come_from(filtration.edges)
+  claim if bare_islands(filtration.mesh, filtration.edges.arrived_by(stage)) returns bare {
+    result.sorts_out(bare.0, filtration.mesh.points, least_size)
+  }
+
+  claim result.shares_out(filtration.mesh.points)
+  claim result.islands.size
+    == real_count(filtration.mesh, filtration.edges.arrived_by(stage), least_size)
 
   mesh = filtration.mesh
   edges = filtration.edges.arrived_by(stage)
   var (cleaned, island_of) = without_rings(mesh, edges, least_size)
+  spec start = cleaned
   spaces = holes.spaces_at(filtration, roles, stage, island_of)
   for shore in shores(mesh, edges, filtration.triangles.arrived_by(stage)) {
+    invariant cleaned.has_the_points_of(start)
+
     owner = island_of[shore.vertices[0]] else continue
     ring = shore.ring(mesh)
     edit island = cleaned.islands[owner]
@@ -44,7 +54,12 @@ pub fn at_stage(
     }
   }
 
-  for edit island in cleaned.islands { island.holes.sort_with((a, b) => a.ring < b.ring) }
+  for at in 0..cleaned.islands.size {
+    invariant cleaned.has_the_points_of(start)
+
+    cleaned.islands[at].holes.sort_with((a, b) => a.ring < b.ring)
+  }
+
   cleaned
 }
 
@@ -56,6 +71,12 @@ fn without_rings(
 ) -> (CleanedShape, List<Size?>) {
   proved require are_edges_of(edges, mesh), mesh.points.size <= 1 << 32
   proved require mesh.points.strictly_sorted((a, b) => a < b)
+  claim if bare_islands(mesh, edges) returns bare {
+    result.0.sorts_out(bare.0, mesh.points, least_size)
+  }
+
+  claim result.0.shares_out(mesh.points)
+  claim result.0.islands.size == real_count(mesh, edges, least_size)
   claim result.1.size == mesh.points.size
   claim every place in result.1 {
     if place is some(k) { k < result.0.islands.size }
@@ -63,7 +84,15 @@ fn without_rings(
 
   (bare, bare_of) = bare_islands(mesh, edges)
   var islands = List<RealIsland>(), places = List<Size?>()
-  for island in take bare {
+  spec all = bare
+  proof real_islands_are_counted(bare, mesh, edges, least_size)
+  for at, island in take bare {
+    invariant places.size == at and are_the_large_ones(islands, all[..at], least_size)
+    invariant islands.size == all[..at].count(each => each.points.size >= least_size)
+    invariant every k, place in places {
+      (place is none) == (all[k].points.size < least_size) and (place else -1) < islands.size
+    }
+
     if island.points.size >= least_size {
       places.push(islands.size)
       islands.push(RealIsland { points: island.points, outline: island.outline, holes: [] })
@@ -75,8 +104,189 @@ fn without_rings(
   island_of = bare_of.map(index => places[index])
   var noise = List<Point>()
   for vertex, point in mesh.points {
+    invariant noise.strictly_sorted((a, b) => a < b)
+    invariant every each in noise { mesh.points[..vertex].has(each) }
+    invariant every earlier in 0..vertex {
+      noise.has(mesh.points[earlier]) == (island_of[earlier] is none)
+    }
+
     if island_of[vertex] is none { noise.push(point) }
   }
 
-  (CleanedShape { islands, noise }, island_of)
+  cleaned = CleanedShape { islands, noise }
+  proof no_point_is_lost_or_shared(cleaned, all, mesh, edges, least_size)
+  (cleaned, island_of)
+}
+
+// The rest is only for claims.
+
+// Each point is on exactly one island or is noise, and never both.
+pub spec fn CleanedShape.shares_out(self, points: [Point]) -> Bool {
+  (every point in points {
+    @noise.has(point) != any island in @islands { island.points.has(point) }
+  })
+    and every j in 0..@islands.size {
+      every i in 0..j {
+        every point in @islands[i].points { not @islands[j].points.has(point) }
+      }
+    }
+}
+
+// Its islands have the points of the large ones, and its noise those of the small ones.
+pub spec fn CleanedShape.sorts_out(
+  self,
+  plain: [Island],
+  points: [Point],
+  least_size: Int,
+) -> Bool {
+  are_the_large_ones(@islands, plain, least_size)
+    and @noise.strictly_sorted((a, b) => a < b)
+    and (every point in @noise { points.has(point) })
+    and every island in plain {
+      every point in island.points { @noise.has(point) == (island.points.size < least_size) }
+    }
+}
+
+spec fn are_the_large_ones(real: [RealIsland], plain: [Island], least_size: Int) -> Bool {
+  (every island in real {
+    island.points.size >= least_size and any each in plain { each.points == island.points }
+  })
+    and (every each in plain {
+      each.points.size < least_size or any island in real { island.points == each.points }
+    })
+    and every j in 0..real.size {
+      every i in 0..j {
+        (real[i].points.first() is some(a) and real[j].points.first() is some(b) and a < b)
+      }
+    }
+}
+
+spec fn CleanedShape.has_the_points_of(self, other: CleanedShape) -> Bool {
+  @noise == other.noise
+    and @islands.size == other.islands.size
+    and every k, island in @islands { island.points == other.islands[k].points }
+}
+
+pub proof fn only_points_matter(
+  cleaned: CleanedShape,
+  these: [Island],
+  those: [Island],
+  points: [Point],
+  least_size: Int,
+) {
+  require these.size == those.size, every k, island in those { island.points == these[k].points }
+  require cleaned.sorts_out(these, points, least_size)
+  claim cleaned.sorts_out(those, points, least_size)
+}
+
+proof fn no_point_is_lost_or_shared(
+  cleaned: CleanedShape,
+  plain: [Island],
+  mesh: Mesh,
+  edges: [Arrival],
+  least_size: Int,
+) {
+  require are_joined_by(plain, mesh, edges), cleaned.sorts_out(plain, mesh.points, least_size)
+  claim cleaned.shares_out(mesh.points)
+}
+
+proof fn real_islands_are_counted(
+  islands: [Island],
+  mesh: Mesh,
+  edges: [Arrival],
+  least_size: Int,
+) {
+  require are_joined_by(islands, mesh, edges), least_size >= 1
+  require mesh.points.strictly_sorted((a, b) => a < b)
+  claim islands.count(island => island.points.size >= least_size)
+    == real_count(mesh, edges, least_size)
+
+  prove every vertex, point in mesh.points {
+    (least_joined(mesh, edges, vertex) == vertex)
+      == any island in islands { island.points[0] == point }
+  } by {
+    the_least_is_its_own(mesh, edges, vertex)
+  }
+
+  prove every vertex in 0..mesh.points.size {
+    least_joined(mesh, edges, vertex) == vertex or island_size(mesh, edges, vertex) == 0
+  } by {
+    prove every other in 0..mesh.points.size {
+      least_joined(mesh, edges, vertex) == vertex or least_joined(mesh, edges, other) != vertex
+    } by {
+      the_least_is_its_own(mesh, edges, other)
+    }
+  }
+
+  prove every island in islands {
+    every vertex, point in mesh.points {
+      if island.points[0] == point { island.points.size == island_size(mesh, edges, vertex) }
+    }
+  } by {
+    size_is_counted(island.points, mesh, edges, vertex, mesh.points.size)
+  }
+
+  large_ones_are_counted(islands, mesh, edges, least_size, mesh.points.size)
+}
+
+// Some points are as many as their vertices, which are among the first `count`.
+proof fn size_is_counted(points: [Point], mesh: Mesh, edges: [Arrival], least: Int, count: Int) {
+  require are_edges_of(edges, mesh), 0 <= count <= mesh.points.size
+  require mesh.points.strictly_sorted((a, b) => a < b), points.strictly_sorted((a, b) => a < b)
+  require every point in points { mesh.points[..count].has(point) }
+  require every vertex in 0..count {
+    points.has(mesh.points[vertex]) == (least_joined(mesh, edges, vertex) == least)
+  }
+
+  decreases count
+  claim points.size
+    == range_list(0, count).count(vertex => least_joined(mesh, edges, vertex) == least)
+
+  if count > 0 {
+    rest = if points.has(mesh.points[count - 1]) { points[..points.size - 1] } else { points }
+    size_is_counted(rest, mesh, edges, least, count - 1)
+  } else if points.size > 0 {
+    prove mesh.points[..count].has(points[0])
+  }
+}
+
+// The same goes for the large islands, and their least vertices.
+proof fn large_ones_are_counted(
+  islands: [Island],
+  mesh: Mesh,
+  edges: [Arrival],
+  least_size: Int,
+  count: Int,
+) {
+  require are_edges_of(edges, mesh), 0 <= count <= mesh.points.size, least_size >= 1
+  require mesh.points.strictly_sorted((a, b) => a < b)
+  require every island in islands {
+    island.points.size > 0 and mesh.points[..count].has(island.points[0])
+  }
+
+  require every j in 0..islands.size {
+    every i in 0..j { islands[i].points[0] < islands[j].points[0] }
+  }
+
+  require every vertex in 0..count {
+    (island_size(mesh, edges, vertex) == 0
+        or any island in islands { island.points[0] == mesh.points[vertex] })
+      and every island in islands {
+        if island.points[0] == mesh.points[vertex] {
+          island.points.size == island_size(mesh, edges, vertex)
+        }
+      }
+  }
+
+  decreases count
+  claim islands.count(island => island.points.size >= least_size)
+    == range_list(0, count).count(vertex => island_size(mesh, edges, vertex) >= least_size)
+
+  if count > 0 {
+    is_last = islands.last() is some(last) and last.points[0] == mesh.points[count - 1]
+    rest = if is_last { islands[..islands.size - 1] } else { islands }
+    large_ones_are_counted(rest, mesh, edges, least_size, count - 1)
+  } else if islands.size > 0 {
+    prove mesh.points[..count].has(islands[0].points[0])
+  }
 }

@@ -39,6 +39,10 @@ pub fn Shape.holes(self) -> List<Ring> { @islands.flat_map(island => island.hole
 pub fn at_stage(filtration: Filtration, stage: Stage) -> Shape {
   claim are_joined_by(result.islands, filtration.mesh, filtration.edges.arrived_by(stage))
   claim every island in result.islands { island.keeps_to_its_points() and island.holes.is_sorted() }
+  claim bare_islands(filtration.mesh, filtration.edges.arrived_by(stage)) returns _
+  claim if bare_islands(filtration.mesh, filtration.edges.arrived_by(stage)) returns bare {
+    every k, island in result.islands { island.points == bare.0[k].points }
+  }
 
   mesh = filtration.mesh
   edges = filtration.edges.arrived_by(stage)
