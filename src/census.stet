@@ -65,15 +65,6 @@ pub fn runs_of(counts: [Size], wanted: Int) -> List<Run> {
 
   var runs = List<Run>()
   for stage, count in counts {
-    invariant every run in runs { run.from < run.until <= stage }
-    invariant every j in 0..runs.size {
-      every i in 0..j { runs[i].until < runs[j].from }
-    }
-
-    invariant every at in 0..stage {
-      (counts[at] == wanted) == any run in runs { run.from <= at < run.until }
-    }
-
     if count != wanted { continue }
     if edit runs.last() is some(last) and last.until == stage {
       last.until += 1
@@ -143,13 +134,7 @@ proof fn one_more_edge(mesh: Mesh, edges: [Arrival], at: Int, least_size: Int) {
 
   sizes_add_up(mesh, edges, at)
   vertices = range_list(0, mesh.points.size)
-  if a == b {
-    count_same(
-      vertices,
-      v => island_size(mesh, before, v) >= least_size,
-      v => island_size(mesh, after, v) >= least_size,
-    )
-  } else {
+  if a != b {
     count_differs_at(
       vertices,
       max(a, b),

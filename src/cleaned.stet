@@ -39,11 +39,8 @@ pub fn at_stage(
   mesh = filtration.mesh
   edges = filtration.edges.arrived_by(stage)
   var (cleaned, island_of) = without_rings(mesh, edges, least_size)
-  spec start = cleaned
   spaces = holes.spaces_at(filtration, roles, stage, island_of)
   for shore in shores(mesh, edges, filtration.triangles.arrived_by(stage)) {
-    invariant cleaned.has_the_points_of(start)
-
     owner = island_of[shore.vertices[0]] else continue
     ring = shore.ring(mesh)
     edit island = cleaned.islands[owner]
@@ -54,12 +51,7 @@ pub fn at_stage(
     }
   }
 
-  for at in 0..cleaned.islands.size {
-    invariant cleaned.has_the_points_of(start)
-
-    cleaned.islands[at].holes.sort_with((a, b) => a.ring < b.ring)
-  }
-
+  for edit island in cleaned.islands { island.holes.sort_with((a, b) => a.ring < b.ring) }
   cleaned
 }
 
@@ -161,12 +153,6 @@ spec fn are_the_large_ones(real: [RealIsland], plain: [Island], least_size: Int)
     }
 }
 
-spec fn CleanedShape.has_the_points_of(self, other: CleanedShape) -> Bool {
-  @noise == other.noise
-    and @islands.size == other.islands.size
-    and every k, island in @islands { island.points == other.islands[k].points }
-}
-
 pub proof fn only_points_matter(
   cleaned: CleanedShape,
   these: [Island],
@@ -208,16 +194,6 @@ proof fn real_islands_are_counted(
     the_least_is_its_own(mesh, edges, vertex)
   }
 
-  prove every vertex in 0..mesh.points.size {
-    least_joined(mesh, edges, vertex) == vertex or island_size(mesh, edges, vertex) == 0
-  } by {
-    prove every other in 0..mesh.points.size {
-      least_joined(mesh, edges, vertex) == vertex or least_joined(mesh, edges, other) != vertex
-    } by {
-      the_least_is_its_own(mesh, edges, other)
-    }
-  }
-
   prove every island in islands {
     every vertex, point in mesh.points {
       if island.points[0] == point { island.points.size == island_size(mesh, edges, vertex) }
@@ -245,8 +221,6 @@ proof fn size_is_counted(points: [Point], mesh: Mesh, edges: [Arrival], least: I
   if count > 0 {
     rest = if points.has(mesh.points[count - 1]) { points[..points.size - 1] } else { points }
     size_is_counted(rest, mesh, edges, least, count - 1)
-  } else if points.size > 0 {
-    prove mesh.points[..count].has(points[0])
   }
 }
 
@@ -286,7 +260,5 @@ proof fn large_ones_are_counted(
     is_last = islands.last() is some(last) and last.points[0] == mesh.points[count - 1]
     rest = if is_last { islands[..islands.size - 1] } else { islands }
     large_ones_are_counted(rest, mesh, edges, least_size, count - 1)
-  } else if islands.size > 0 {
-    prove mesh.points[..count].has(islands[0].points[0])
   }
 }

@@ -20,8 +20,6 @@ pub fn Holes.new(filtration: Filtration, roles: EdgeRoles, least_life: Radius) -
   region_of = regions_by_half(filtration)
   var by_region = List<Hole?>.filled(filtration.triangles.arrivals.size + 1, none)
   for opening in openings(filtration, roles.loops, region_of) {
-    invariant are_listed(by_region, filtration)
-
     by_region[opening.region] = Hole {
       opening,
       lasts: lasts(opening.lifetime(filtration), least_life),

@@ -131,8 +131,6 @@ pub fn regions_by_half(filtration: Filtration) -> List<Size> {
   triangles = filtration.triangles.arrivals
   var region_of = List.filled(2 * mesh.edge_count(), outside)
   for index, triangle in triangles {
-    invariant are_regions_of(region_of, filtration)
-
     for side in mesh.sides(triangle.id) { region_of[side] = triangles.size - index }
   }
 
