@@ -2,7 +2,7 @@
 
 A Stet package that builds all the alpha shapes of a set of integer points at once.
 
-Grow a disk around each point. As the disks meet, they fill in the edges and triangles of the points' Delaunay triangulation, so that islands join, and holes open and close. The package finds the exact radius of each of those events. You can then ask for the shape at any radius, see which features last, or pick a radius by its number of islands.
+Grow a disk around each point. As the disks meet, they fill in the edges and triangles of the points' Delaunay triangulation, so that islands join, and holes open and close. The package finds the exact radius of each of those events. You can then ask for the shape at any radius, see which features last, pick a radius by its number of islands, or tell the real islands and holes from the noise.
 
 ## Use it
 
@@ -10,7 +10,7 @@ Add it to your project, where DIR is this folder:
 
     stet add DIR shapes/alphashapes
 
-That takes up to a minute, and so does your first `stet prove`, since both prove the package's guards.
+That takes a minute or two, and so does your first `stet prove`, since both prove the package's guards.
 
 ```stet
 import shapes/alphashapes { AlphaShapes, Point, Radius }
@@ -56,9 +56,45 @@ Births and deaths are exact. A lifetime's `length()` is a float that's right to 
 
 A `Radius` is the exact square root of a fraction. Make one with `from_int`, `from_float` or `from_square(numerator, denominator)`, which fail with `InvalidRadius` if it's negative or not finite. Compare two with `==` or `compare`. `square()` gives the fraction. `to_float()` and printing round up, so an edge is still there if you type its radius back into `from_float`, or into `from_int` if it's an Int.
 
+## Tell what's real from the noise
+
+Each false sighting is an island, and most holes are brief. A `Cleaner` sets those apart by two thresholds: a least size, in distinct points, and a least life, which is a `Radius`.
+
+- An island is real if it has at least the least size. The points of all other islands are noise.
+- A hole of a real island is real if its death minus its birth is at least the least life. That's decided exactly.
+- It's also real, however brief, if another real island lies anywhere inside its ring, so that a map never paints one island over another.
+
+```stet
+import shapes/alphashapes { AlphaShapes, Cleaner, Point, Radius }
+
+fn main() {
+  points = [(0, 0), (6, 0), (6, 8), (0, 8), (26, 0)].map(((x, y)) => Point { x, y })
+  shapes = AlphaShapes(points)
+  cleaner = Cleaner(shapes, least_size: 4, least_life: Radius.from_int(1))
+
+  if cleaner.steadiest_range_for(1) is some(range) {
+    cleaned = cleaner.shape_at(range.from)
+    Console.print("{cleaned.noise}")  // [(26, 0)]
+    for hole in cleaned.islands[0].holes {
+      Console.print("{hole.ring}")  // [(0, 0), (0, 8), (6, 8), (6, 0)]
+      Console.print("{hole.lifetime.length()}")  // 1
+    }
+  }
+}
+```
+
+`Cleaner(…)` fails with `InvalidLeastSize` if the size is below 1. The least life is zero if you leave it out. A cleaner borrows its shapes, so it can't outlive them.
+
+| Method of `Cleaner` | What it returns |
+|-|-|
+| `shape_at(radius)` | The real `islands`, each with its `points`, `outline` and real `holes`, in the form and order of a plain shape, and the `noise`, in order. Each hole has its `ring`, and its `lifetime` from `lifetimes()`. |
+| `island_count_at(radius)` | The number of real islands, in O(log n) time. It rises as islands grow, and falls as they join. |
+| `ranges_for(islands)` | All the ranges of radii that give exactly that many real islands, in increasing order. Each includes its `from` and not its `until`, and may have no `until`. None is empty, and no two touch. |
+| `steadiest_range_for(islands)` | The longest of those, compared exactly, or none if there are none. An endless range is the longest, and of equal ones the earliest wins. |
+
 ## Demo
 
-demo/main.stet finds an atoll, its lagoon and two islets in a made-up survey. With `svg`, it draws them at six radii.
+demo/main.stet finds three colonies and a lagoon in a made-up survey that has some false sightings. With `svg`, it draws the plain shapes of five radii, and then the cleaned one.
 
     stet build demo/main.stet -o tmp/demo
     tmp/demo
@@ -66,11 +102,11 @@ demo/main.stet finds an atoll, its lagoon and two islets in a made-up survey. Wi
 
 ## Speed
 
-Building takes O(n log n) time. On one core, a million scattered points took about 3 s to build, 0.5 s for a shape and 5 s for the lifetimes. Neighbors that are over 2^30 apart need big integers, and a million of those took 11 s to build. bench/main.stet measures these, and peaks at 1.2 GB.
+Building takes O(n log n) time. On one core, a million scattered points took about 3 s to build, 0.5 s for a shape and 5 s for the lifetimes. A cleaner and its ranges took about 3 s, and each cleaned shape after that 0.8 s. Neighbors that are over 2^30 apart need big integers, and a million of those took 11 s to build. bench/main.stet measures these, and peaks at 1.9 GB.
 
 ## What's proved
 
-These hold for all points and radii, in every call that returns. They rest on the claims of Stet's own libraries, a few of which are assumed. Most of the claims are in alphashapes.stet and laws.stet.
+These hold for all points and radii, in every call that returns. They rest on the claims of Stet's own libraries, a few of which are assumed. Most of the claims are in alphashapes.stet, cleaner.stet and laws.stet.
 
 **Radii**
 - Each listed triangle's radius is exactly that of the circle through its corners. Each listed edge's is exactly half its length, or else that of a triangle. Which of those an edge gets is only tested, and so is that the right edges and triangles are listed.
@@ -86,6 +122,13 @@ These hold for all points and radii, in every call that returns. They rest on th
 - `counts_at` gives the sizes of `points`, `edges_at` and `triangles_at`, and the number of islands in `shape_at`. Islands minus holes equals vertices minus edges plus triangles. That the holes which it counts are those of the shape is only tested.
 - `radii_for_exactly` returns just the radii that give that many islands, and `radius_for_at_most` the least that gives at most that many. Each returns none only if no radius does.
 
+**Real islands**
+- A cleaner is refused just when its least size is below 1.
+- The islands of a cleaned shape have just the points of those plain islands that have the least size, in the same order. The noise is the points of the others, in order. So each point is on exactly one real island or is noise, never both.
+- `island_count_at` gives the number of islands in the cleaned shape, and a radius is in one of `ranges_for` a number just when that's the number.
+- The ranges are in increasing order, none is empty, and no two touch.
+- `steadiest_range_for` returns one of those ranges, or none just when there are none. That it's the longest is only tested, and so are a cleaned shape's outlines and holes.
+
 **Input**
 - `points()` has just the points that were given. The same points, in any order and with any repeats, build an identical `AlphaShapes`.
 
@@ -95,7 +138,7 @@ These hold for all points and radii, in every call that returns. They rest on th
 
 ## What's checked as it runs
 
-The package has eight calls of `panic`. One refuses too many points. The other seven check something that should always be true, and it's only tested that they never fire.
+The package has nine calls of `panic`. One refuses too many points. The other eight check something that should always be true, and it's only tested that they never fire.
 
 | Call | What it checks |
 |-|-|
@@ -103,7 +146,8 @@ The package has eight calls of `panic`. One refuses too many points. The other s
 | | The search for a tangent between two pieces of the triangulation ends within the number of steps that a flat mesh allows. |
 | | So does stitching two pieces together. |
 | | The triangulation has replaced each edge that it removed, and has no edge from a point to itself. |
-| `lifetimes()` | An edge that opens a hole has different regions on its two sides. |
+| `lifetimes()` and `Cleaner(…)` | An edge that opens a hole has different regions on its two sides. |
+| A cleaner's `shape_at` | Each hole of a real island has an entry in the births and deaths. |
 | `to_float()`, printing a radius, `length()` and `lifetimes()` | A fraction that's been scaled to near 1 fits in a float. |
 | `square()` | A denominator's factor isn't zero. |
 
@@ -116,4 +160,6 @@ Most of these are compared with a slow model of the disks that shares no code wi
 - The outlines and holes are closed walks that run the right way, start at their least points and bound just what's filled in. There are as many holes as are counted.
 - A shape's `strays()`, `outlines()` and `holes()` list those of its islands.
 - All of `lifetimes()`: the births, deaths and lengths are right, in order, and agree with the shapes and the counts. A hole's edge borders it, and its triangle is the last of it to fill.
+- A cleaned shape has the plain one's outlines, and just its real holes, in order, each with its own lifetime. That's compared with a model that finds what lies inside each ring from the coordinates (tests/cleaned.tests).
+- A hole's life is compared exactly with the least life, and the steadiest range is the first of the longest. The model writes out the roots to 2,000 binary places.
 - Radii print, and convert to and from floats, as described, and `square()` is right.
