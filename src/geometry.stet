@@ -1,5 +1,5 @@
-// Points, and the three questions about them that all the rest depends on. The answers are exact
-// for any coordinates: nearby points use machine integers, and distant ones use big integers.
+// Points, and the questions about them that all the rest depends on. The answers are exact for any
+// coordinates: nearby points use machine integers, and distant ones use wider or big integers.
 
 import big { Integer }
 
@@ -44,6 +44,24 @@ pub fn is_in_circle(p: Point, a: Point, b: Point, c: Point) -> Bool {
   }
 
   big_circle_determinant(p, a, b, c).sign() > 0
+}
+
+// Whether a closed walk that runs clockwise encloses at least this area.
+pub fn encloses_at_least(ring: [Point], area: Int) -> Bool {
+  claim result == (doubled_clockwise_area(ring) >= 2 * area)
+
+  // Each edge's term fits in an i128, but their sum may not, so it's kept as high * base + low.
+  // Big integers would allocate for each edge.
+  base = i128(1) << 64
+  var high = i128(0), low = -2 * i128(area)
+  for at, from in ring {
+    to = ring[if at + 1 < ring.size { at + 1 } else { 0 }]
+    term = i128(to.x) * from.y - i128(from.x) * to.y
+    high += term.floor_div(base)
+    low += term.floor_mod(base)
+  }
+
+  high + low.floor_div(base) >= 0
 }
 
 // With this range, a sum of two products fits in an Int, and the circle's determinant in an i128.
@@ -108,4 +126,12 @@ spec fn circle_determinant(p: Point, a: Point, b: Point, c: Point) -> Int {
   dot_at(p, a, a) * cross_at(p, b, c)
     + dot_at(p, b, b) * cross_at(p, c, a)
     + dot_at(p, c, c) * cross_at(p, a, b)
+}
+
+// The shoelace formula.
+pub spec fn doubled_clockwise_area(ring: [Point]) -> Int {
+  range_list(0, ring.size).sum(at => {
+    (from, to) = (ring[at], ring[(at + 1) % ring.size])
+    to.x * from.y - from.x * to.y
+  })
 }

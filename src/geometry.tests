@@ -23,3 +23,23 @@ test "a point on a circle isn't in it" {
   expect not is_in_circle(a, a, b, c)
   expect is_in_circle(at(n, n - 1), a, b, c)
 }
+
+test "an area that ends in a half is exact, wherever it lies" {
+  x = each(0, -3, 1 << 40, Int.min_value(), Int.max_value() - 5)
+  y = each(0, Int.min_value(), Int.max_value() - 5)
+  ring = [at(x, y), at(x + 2, y + 5), at(x + 5, y)]
+  expect encloses_at_least(ring, 12) and not encloses_at_least(ring, 13)
+}
+
+test "a long, thin ring encloses just its area" {
+  n = each(sizes)
+  ring = [at(-n, -n), at(0, 1), at(n, n)]
+  expect encloses_at_least(ring, n) and not encloses_at_least(ring.reversed(), 0)
+  if n < Int.max_value() { expect not encloses_at_least(ring, n + 1) }
+}
+
+test "an area that's too large for an i128 doesn't wrap around" {
+  (low, high) = each((-(1 << 62), 1 << 62), (Int.min_value(), Int.max_value()))
+  ring = [at(low, low), at(low, high), at(high, high), at(high, low)]
+  expect encloses_at_least(ring, Int.max_value()) and not encloses_at_least(ring.reversed(), 0)
+}
