@@ -25,7 +25,7 @@ import ./src/filtration {
 }
 import ./src/fraction
 import ./src/geometry
-import ./src/holes { Holes }
+import ./src/holes { Holes, LeastArea }
 import ./src/islands { EdgeRoles }
 import ./src/joins { an_edge_joins_its_ends, only_edges_join }
 import ./src/lifetimes

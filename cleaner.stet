@@ -9,10 +9,18 @@ pub InvalidLeastSize is Shown {
   fn text(self) -> Text { "a least size must be at least 1" }
 }
 
-// Some alpha shapes, seen through two thresholds. It borrows them, so it's cheap to try several.
+// A least area has to be 0 or more.
+pub data InvalidLeastArea {}
+
+pub InvalidLeastArea is Shown {
+  fn text(self) -> Text { "a least area can't be negative" }
+}
+
+// Some alpha shapes, seen through three thresholds. It borrows them, so it's cheap to try several.
 pub type Cleaner {
   shapes: read AlphaShapes,
   least_size: LeastSize,
+  least_area: LeastArea,
   islands_by_stage: List<Size>,
   holes: Holes,
 }
@@ -21,22 +29,29 @@ pub type Cleaner {
   claim @holes.are_of(@shapes.filtration)
 
 // An island is real if it has at least `least_size` distinct points. A hole of a real island is
-// real if its death minus its birth is at least `least_life`, or if another real island lies
-// anywhere inside its ring.
+// real if its death minus its birth is at least `least_life`, and its ring encloses at least
+// `least_area`. However brief or small, it's also real if another real island lies inside its ring.
 pub fn Cleaner.new(
   shapes: AlphaShapes,
   least_size: Int,
   least_life: Radius = Radius.zero(),
-) -> Cleaner fails InvalidLeastSize {
-  claim fails == (least_size < 1)
+  least_area: Int = 0,
+) -> Cleaner fails InvalidLeastSize | InvalidLeastArea {
+  claim (fails InvalidLeastSize) == (least_size < 1)
+  claim (fails InvalidLeastArea) == (least_size >= 1 and least_area < 0)
+  claim fails == (least_size < 1 or least_area < 0)
   claim if succeeds {
-    identical(result.shapes, shapes) and result.least_size == least_size
+    identical(result.shapes, shapes)
+      and result.least_size == least_size
+      and result.least_area == least_area
   }
 
   size = LeastSize.of(least_size) else fail InvalidLeastSize {}
+  area = LeastArea.of(least_area) else fail InvalidLeastArea {}
   Cleaner {
     shapes,
     least_size: size,
+    least_area: area,
     islands_by_stage: real_islands_by_stage(shapes.filtration, size),
     holes: Holes(shapes.filtration, shapes.roles, least_life),
   }
@@ -48,7 +63,7 @@ pub fn Cleaner.shape_at(self, radius: Radius) -> CleanedShape {
   claim if @island_count_at(radius) returns count { result.islands.size == count }
 
   stage = @shapes.filtration.stage_at(radius)
-  cleaned.at_stage(@shapes.filtration, @shapes.roles, @holes, @least_size, stage)
+  cleaned.at_stage(@shapes.filtration, @shapes.roles, @holes, @least_size, @least_area, stage)
 }
 
 // The number of real islands. This takes O(log n) time, so it suits a sweep over many radii.

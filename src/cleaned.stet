@@ -3,7 +3,7 @@
 import ./census { LeastSize, island_size, real_count }
 import ./filtration { Filtration }
 import ./geometry { Point }
-import ./holes { Holes }
+import ./holes { Holes, LeastArea }
 import ./islands { EdgeRoles }
 import ./joins { are_edges_of, least_joined, the_least_is_its_own }
 import ./lifetimes { Lifetime }
@@ -25,6 +25,7 @@ pub fn at_stage(
   roles: EdgeRoles,
   holes: Holes,
   least_size: LeastSize,
+  least_area: LeastArea,
   stage: Stage,
 ) -> CleanedShape {
   proved require holes.are_of(filtration), roles.come_from(filtration.edges)
@@ -46,7 +47,8 @@ pub fn at_stage(
     edit island = cleaned.islands[owner]
     if not is_hole(ring) {
       island.outline = ring
-    } else if holes.real_beside(shore.first, owner, spaces, filtration) is some(lifetime) {
+    } else if holes.real_beside(shore.first, ring, owner, least_area, spaces, filtration)
+        is some(lifetime) {
       island.holes.push(RealHole { ring, lifetime })
     }
   }

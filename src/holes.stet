@@ -2,11 +2,14 @@
 
 import graph { UnionFind }
 import ./filtration { Filtration }
+import ./geometry { Point, encloses_at_least }
 import ./islands { EdgeRoles }
 import ./lifetimes { Lifetime, Opening, are_regions_of, openings, regions_by_half }
 import ./mesh { HalfEdge, half_of, twin }
 import ./radius { Radius, compare_sums }
 import ./timeline { Arrival, Stage }
+
+pub type LeastArea = Int where it >= 0
 
 // Regions are numbered as in lifetimes.stet. A hole is listed under the region that closes it.
 pub type Holes { region_of: List<Size>, by_region: List<Hole?> }
@@ -32,6 +35,11 @@ pub fn Holes.new(filtration: Filtration, roles: EdgeRoles, least_life: Radius) -
 fn lasts(life: Lifetime, least_life: Radius) -> Bool {
   death = life.death else return true
   compare_sums(death, Radius.zero(), life.birth, least_life) >= 0
+}
+
+// Every hole has an area of zero or more, so that takes no measuring.
+fn is_large(ring: [Point], least_area: LeastArea) -> Bool {
+  least_area == 0 or encloses_at_least(ring, least_area)
 }
 
 // The open spaces of one stage. For each region, `closers` has the one that closes its hole.
@@ -85,7 +93,9 @@ fn Holes.merge_sides(self, edit regions: UnionFind, edge: Arrival) {
 pub fn Holes.real_beside(
   self,
   half: HalfEdge,
+  ring: [Point],
   island: Size,
+  least_area: LeastArea,
   spaces: Spaces,
   filtration: Filtration,
 ) -> Lifetime? {
@@ -96,7 +106,8 @@ pub fn Holes.real_beside(
 
   // An island comes before all those that lie inside it.
   surrounds_another = spaces.last_islands[spaces.faces[region]] > island
-  if hole.lasts or surrounds_another { hole.opening.lifetime(filtration) } else { none }
+  is_real = surrounds_another or (hole.lasts and is_large(ring, least_area))
+  if is_real { hole.opening.lifetime(filtration) } else { none }
 }
 
 // The rest is only for claims.

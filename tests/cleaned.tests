@@ -3,6 +3,7 @@
 import alphashapes {
   AlphaShapes, CleanedShape, Cleaner, Lifetime, Point, Radius, RealHole, RealIsland, Ring, Shape,
 }
+import big { Integer }
 import random
 import ./clouds { Layout, at, atolls, cloud, frame, grid, on_a_line }
 import ./model
@@ -114,14 +115,21 @@ fn expect_as_modeled(shapes: AlphaShapes, seed: Int) {
     // The least life is zero, beyond every hole's, or within a rounding of one hole's.
     lengths = alive.filter(life => life.feature is :hole(_)).map(life => life.length())
     least_life = Radius.from_float(rng.choice(lengths.first_items(3) + [0.0, 1e300]) else never)
-    cleaner = Cleaner(shapes, least_size, least_life)
-    cleaned = cleaner.shape_at(radius)
-    expect cleaned == modeled(plain, alive, least_size, least_life)
-    expect cleaned.islands.size == cleaner.island_count_at(radius)
-    expect (cleaned.islands.flat_map(island => island.points) + cleaned.noise).sorted()
-      == shapes.points()
+
+    // The least area is zero, the largest that one hole meets, one more, or the largest of all.
+    area = rng.choice(plain.holes().filter_map(ring => doubled_area(ring).shr(1).to_int())) else 0
+    for least_area in [0, area, area.checked_add(1) else area, Int.max_value()] {
+      cleaner = Cleaner(shapes, least_size, least_life, least_area)
+      cleaned = cleaner.shape_at(radius)
+      expect cleaned == modeled(plain, alive, least_size, least_life, least_area)
+      expect cleaned.islands.size == cleaner.island_count_at(radius)
+      expect (cleaned.islands.flat_map(island => island.points) + cleaned.noise).sorted()
+        == shapes.points()
+    }
   }
 }
+
+fn doubled_area(hole: Ring) -> Integer { model.doubled_area(hole).abs() }
 
 fn hole_birth(life: Lifetime) -> Radius? {
   if life.feature is :hole(_) { life.birth } else { none }
@@ -132,7 +140,13 @@ fn is_alive(life: Lifetime, radius: Radius) -> Bool {
 }
 
 // The rules, word for word. It finds what's inside a ring from the coordinates alone.
-fn modeled(plain: Shape, alive: [Lifetime], least_size: Int, least_life: Radius) -> CleanedShape {
+fn modeled(
+  plain: Shape,
+  alive: [Lifetime],
+  least_size: Int,
+  least_life: Radius,
+  least_area: Int,
+) -> CleanedShape {
   real = plain.islands.filter(island => island.points.size >= least_size)
   small = plain.islands.filter(island => island.points.size < least_size)
   var entries = Map<Ring, Lifetime>(), islands = List<RealIsland>()
@@ -150,7 +164,9 @@ fn modeled(plain: Shape, alive: [Lifetime], least_size: Int, least_life: Radius)
     for ring in island.holes {
       lifetime = entries[ring]
       life = (lifetime.birth, lifetime.death else panic("every hole closes"))
-      if model.compare_lengths(life, (Radius.zero(), least_life)) >= 0
+      lasts = model.compare_lengths(life, (Radius.zero(), least_life)) >= 0
+      is_large = doubled_area(ring).compare(Integer.from_int(least_area).mul_int(2)) >= 0
+      if (lasts and is_large)
           or real.any(other => other != island and model.surrounds(ring, other.points[..1])) {
         holes.push(RealHole { ring, lifetime })
       }

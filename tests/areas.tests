@@ -1,0 +1,128 @@
+// Leaving out the holes that are below a least area.
+
+import alphashapes {
+  AlphaShapes, CleanedShape, Cleaner, InvalidLeastArea, InvalidLeastSize, Point, Radius, RealHole,
+  RealIsland,
+}
+import ./clouds { at, frame, grid }
+
+fn cleaned_at(
+  points: [Point],
+  radius: Radius,
+  least_size: Int = 1,
+  least_life: Int = 0,
+  least_area: Int = 0,
+) -> CleanedShape {
+  shapes = AlphaShapes(points)
+  Cleaner(shapes, least_size, Radius.from_int(least_life), least_area).shape_at(radius)
+}
+
+fn holes_of(cleaned: CleanedShape) -> List<RealHole> {
+  cleaned.islands.flat_map(island => island.holes)
+}
+
+test "a negative least area is refused, but a bad least size is reported first" {
+  shapes = AlphaShapes(each(List(), grid(0, 1)))
+  least_area = each(-1, Int.min_value())
+  expect Cleaner(shapes, 1, least_area: least_area) fails InvalidLeastArea {}
+  expect Cleaner(shapes, 0, least_area: least_area) fails InvalidLeastSize {}
+}
+
+test "a hole of just the least area stays, and a smaller one leaves its island as it was" {
+  (a, b, c, d, far) = (at(0, 0), at(6, 0), at(6, 8), at(0, 8), at(26, 0))
+  (points, radius) = ([a, b, c, d, far], Radius.from_float(4.5))
+  lifetime =
+    AlphaShapes(points).lifetimes().first_where(life => life.feature is :hole(_)) else never
+  expect lifetime.birth == Radius.from_int(4) and lifetime.death == Radius.from_int(5)
+
+  filled = RealIsland { points: [a, d, b, c], outline: [a, b, c, d], holes: [] }
+  pierced = RealIsland { ..filled, holes: [RealHole { ring: [a, d, c, b], lifetime }] }
+  expect cleaned_at(points, radius, least_size: 4, least_life: 1, least_area: 48)
+    == CleanedShape { islands: [pierced], noise: [far] }
+  expect cleaned_at(points, radius, least_size: 4, least_life: 1, least_area: 49)
+    == CleanedShape { islands: [filled], noise: [far] }
+}
+
+// At radius `radius`, the only hole stays with a least area of `area`, and is gone with one more.
+fn expect_area(points: [Point], radius: Int, area: Int, least_size: Int = 1) {
+  all = holes_of(cleaned_at(points, Radius.from_int(radius), least_size))
+  expect all.size == 1
+  expect holes_of(cleaned_at(points, Radius.from_int(radius), least_size, least_area: area)) == all
+  expect holes_of(cleaned_at(points, Radius.from_int(radius), least_size, least_area: area + 1))
+    == []
+}
+
+test "an area of 12.5 meets 12, and not 13" {
+  expect_area([at(0, 0), at(5, 0), at(2, 5)], radius: 3, area: 12)
+}
+
+const two_rooms: List<Point> = [
+  at(0, 0),
+  at(6, 0),
+  at(12, 0),
+  at(18, 0),
+  at(18, 8),
+  at(14, 12),
+  at(10, 12),
+  at(6, 10),
+  at(0, 8),
+]
+
+test "a hole has to meet both the least area and the least life" {
+  five = Radius.from_int(5)
+  [small, large] = holes_of(cleaned_at(two_rooms, five)) else panic("there are two holes")
+  expect small.ring == [at(0, 8), at(6, 10), at(6, 0)]
+  expect holes_of(cleaned_at(two_rooms, five, least_area: 30)) == [small, large]
+  expect holes_of(cleaned_at(two_rooms, five, least_area: each(31, 108))) == [large]
+  expect holes_of(cleaned_at(two_rooms, five, least_area: 109)) == []
+  expect holes_of(cleaned_at(two_rooms, five, least_life: 1, least_area: 30)) == [large]
+}
+
+test "a hole is measured at the radius that's asked for" {
+  shapes = AlphaShapes(two_rooms)
+  cleaner = Cleaner(shapes, 1, least_area: 150)
+  expect holes_of(cleaner.shape_at(Radius.from_int(4)))
+      .map(hole => (hole.lifetime.birth, hole.lifetime.death))
+    == [(Radius.from_int(4), Radius.from_square(37 * 37, 6 * 6))]
+  expect holes_of(cleaner.shape_at(Radius.from_int(5))) == []
+  expect_area(two_rooms, radius: 4, area: 186)
+}
+
+test "noise in a hole takes nothing off its area, and nor does an edge that sticks into it" {
+  noise = [at(19, 18), at(19, 19), at(20, 18)]
+  points = frame(0, 30, 10) + [at(10, 7)] + noise
+  cleaned = cleaned_at(points, Radius.from_int(5), least_size: 4, least_area: 900)
+  expect cleaned.islands.map(island => island.points.size) == [13] and cleaned.noise == noise
+  expect holes_of(cleaned)[0].ring.last_items(3) == [at(10, 0), at(10, 7), at(10, 0)]
+  expect_area(points, radius: 5, area: 900, least_size: 4)
+}
+
+test "land that hangs into a hole by an edge isn't part of its area" {
+  points = frame(0, 30, 10) + [at(10, 9), at(12, 12), at(14, 10)]
+  expect_area(points, radius: 5, area: 900 - 5)
+}
+
+test "an area near the largest Int is exact" {
+  expect_area(frame(0, 3_000_000_000, 3_000_000_000), radius: 1_500_000_000, area: 9 * 10.pow(18))
+}
+
+test "an area far beyond the largest Int meets any least area" {
+  n = 1 << 62
+  corners = [at(-n, -n), at(-n, n), at(n, n), at(n, -n)]
+  cleaned = cleaned_at(corners, Radius.from_int(n), least_area: Int.max_value())
+  expect holes_of(cleaned).map(hole => hole.ring) == [corners]
+}
+
+test "a small hole stays if a real island lies in it" {
+  (points, five) = (frame(0, 30, 10) + [at(14, 15), at(16, 15)], Radius.from_int(5))
+  kept = cleaned_at(points, five, least_size: 2, least_area: each(901, Int.max_value()))
+  expect kept == cleaned_at(points, five, least_size: 2) and holes_of(kept).size == 1
+  expect_area(points, radius: 5, area: 900, least_size: 3)
+}
+
+test "so it does if a ring of noise lies between them" {
+  points = frame(0, 30, 10) + frame(-20, 50, 10) + grid(14, 17)
+  cleaned = cleaned_at(points, Radius.from_int(5), least_size: 13, least_area: 4901)
+  expect cleaned.islands.map(island => island.holes.size) == [1, 0]
+  expect_area(points, radius: 5, area: 4900, least_size: 17)
+}
