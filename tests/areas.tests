@@ -4,7 +4,9 @@ import alphashapes {
   AlphaShapes, CleanedShape, Cleaner, InvalidLeastArea, InvalidLeastSize, Point, Radius, RealHole,
   RealIsland,
 }
-import ./clouds { at, frame, grid }
+import random
+import ./clouds { Layout, at, atolls, cloud, frame, grid }
+import ./model
 
 fn cleaned_at(
   points: [Point],
@@ -125,4 +127,41 @@ test "so it does if a ring of noise lies between them" {
   cleaned = cleaned_at(points, Radius.from_int(5), least_size: 13, least_area: 4901)
   expect cleaned.islands.map(island => island.holes.size) == [1, 0]
   expect_area(points, radius: 5, area: 4900, least_size: 17)
+}
+
+test "raising the least area only takes holes away" (layout: Layout, seed: Int) {
+  expect_only_fewer_holes(AlphaShapes(cloud(layout, seed.floor_mod(40), seed)), seed)
+}
+
+test "so it does among atolls, and it paints over no real island" (seed: Int) {
+  expect_only_fewer_holes(AlphaShapes(atolls(seed)), seed)
+}
+
+fn expect_only_fewer_holes(shapes: AlphaShapes, seed: Int) {
+  var rng = random.new(seed)
+  holes = shapes.lifetimes().filter(life => life.feature is :hole(_))
+  radius = rng.choice(holes)?.birth else Radius.zero()
+  (least_size, least_life) = (1 + rng.below(4), Radius.from_int(rng.below(2)))
+  unlimited = Cleaner(shapes, least_size, least_life)
+  var before = unlimited.shape_at(radius)
+  for bits in 0..=63 by 3 {
+    cleaner = Cleaner(shapes, least_size, least_life, Int.max_value() >> (63 - bits))
+    after = cleaner.shape_at(radius)
+    count = before.islands.size
+    expect after.noise == before.noise and after.islands.size == count
+    expect cleaner.island_count_at(radius) == count
+    expect cleaner.ranges_for(count) == unlimited.ranges_for(count)
+    for k, island in before.islands {
+      kept = after.islands[k].holes
+      expect after.islands[k]
+        == RealIsland { ..island, holes: island.holes.filter(hole => kept.has(hole)) }
+      for hole in island.holes.filter(hole => not kept.has(hole)) {
+        expect not before.islands.any(
+          other => other != island and model.surrounds(hole.ring, other.points[..1])
+        )
+      }
+    }
+
+    before = after
+  }
 }
