@@ -8,6 +8,9 @@ type Layout = scattered | crowded | grid | parabola | line | full_range
 
 const least_size = 5
 
+// This is the slowest, since each hole has to be measured, and nearly all of them stay.
+const least_area = 1
+
 fn points_in(layout: Layout, count: Size) -> List<Point> {
   var rng = random.new(1)
   side = count.isqrt() + 1
@@ -32,16 +35,22 @@ fn measure(layout: Layout, count: Size) -> Bool {
   traced = Clock.monotonic()
   lifetimes = shapes.lifetimes()
   listed = Clock.monotonic()
-  cleaner = Cleaner(shapes, least_size, Radius.from_float(0.1))
+  least_life = Radius.from_float(0.1)
+  cleaner = Cleaner(shapes, least_size, least_life)
   steadiest = cleaner.steadiest_range_for(cleaner.island_count_at(radius))
   ranged = Clock.monotonic()
   cleaned = cleaner.shape_at(radius)
+  drawn = Clock.monotonic()
+  mapper = Cleaner(shapes, least_size, least_life, least_area)
+  ready = Clock.monotonic()
+  mapped = mapper.shape_at(radius)
   times = [
     built - start,
     traced - built,
     listed - traced,
     ranged - listed,
-    Clock.monotonic() - ranged,
+    drawn - ranged,
+    Clock.monotonic() - ready,
   ]
   print_row(layout.name, times.map(time => "{time.ms()} ms"))
 
@@ -54,6 +63,8 @@ fn measure(layout: Layout, count: Size) -> Bool {
     and cleaned.islands.size == shape.islands.count(island => island.points.size >= least_size)
     and cleaned.islands.sum(island => island.points.size) + cleaned.noise.size == counts.vertices
     and cleaned.islands.all(island => island.holes.all(hole => is_alive(hole.lifetime, radius)))
+    and mapped.noise == cleaned.noise
+    and mapped.islands.size == cleaned.islands.size
     and steadiest is some(range)
     and cleaner.island_count_at(range.from) == cleaned.islands.size
 }
@@ -73,7 +84,7 @@ fn main() -> u8 {
     return 2
   }
 
-  print_row("", ["new", "shape_at", "lifetimes", "ranges", "cleaned"])
+  print_row("", ["new", "shape_at", "lifetimes", "ranges", "cleaned", "with area"])
   for layout in Layout.all {
     if not measure(layout, count) {
       Log.line("the answers disagree")
