@@ -155,15 +155,16 @@ pub proof fn the_large_islands_are_real_and_the_rest_are_noise(
   shapes: AlphaShapes,
   least_size: Int,
   least_life: Radius,
+  least_area: Int,
   radius: Radius,
 ) {
-  claim if Cleaner.new(shapes, least_size, least_life) returns cleaner {
+  claim if Cleaner.new(shapes, least_size, least_life, least_area) returns cleaner {
     if cleaner.shape_at(radius) returns drawn and shapes.shape_at(radius) returns plain {
       drawn.sorts_out(plain.islands, shapes.points(), least_size)
     }
   }
 
-  if Cleaner.new(shapes, least_size, least_life) returns cleaner
+  if Cleaner.new(shapes, least_size, least_life, least_area) returns cleaner
       and cleaner.shape_at(radius) returns drawn
       and shapes.shape_at(radius) returns plain
       and shapes.filtration.stage_at(radius) returns stage
@@ -179,9 +180,10 @@ pub proof fn each_point_is_on_one_real_island_or_is_noise(
   shapes: AlphaShapes,
   least_size: Int,
   least_life: Radius,
+  least_area: Int,
   radius: Radius,
 ) {
-  claim if Cleaner.new(shapes, least_size, least_life) returns cleaner {
+  claim if Cleaner.new(shapes, least_size, least_life, least_area) returns cleaner {
     if cleaner.shape_at(radius) returns drawn { drawn.shares_out(shapes.points()) }
   }
 }
@@ -193,5 +195,22 @@ pub proof fn a_range_has_just_the_radii_whose_shapes_have_its_number(
 ) {
   claim if cleaner.ranges_for(islands) returns ranges and cleaner.shape_at(radius) returns drawn {
     (drawn.islands.size == islands) == any range in ranges { range.has(radius) }
+  }
+}
+
+pub proof fn the_least_area_changes_no_count_or_range(
+  shapes: AlphaShapes,
+  least_size: Int,
+  least_life: Radius,
+  one_area: Int,
+  other_area: Int,
+  radius: Radius,
+  islands: Int,
+) {
+  claim if Cleaner.new(shapes, least_size, least_life, one_area) returns one
+      and Cleaner.new(shapes, least_size, least_life, other_area) returns other {
+    one.island_count_at(radius) == other.island_count_at(radius)
+      and identical(one.ranges_for(islands), other.ranges_for(islands))
+      and identical(one.steadiest_range_for(islands), other.steadiest_range_for(islands))
   }
 }

@@ -46,19 +46,23 @@ pub fn is_in_circle(p: Point, a: Point, b: Point, c: Point) -> Bool {
   big_circle_determinant(p, a, b, c).sign() > 0
 }
 
+const base: i128 = 1 << 64
+
 // Whether a closed walk that runs clockwise encloses at least this area.
 pub fn encloses_at_least(ring: [Point], area: Int) -> Bool {
-  claim result == (doubled_clockwise_area(ring) >= 2 * area)
+  claim result == (shoelace_sum(ring, ring.size) >= 2 * area)
 
   // Each edge's term fits in an i128, but their sum may not, so it's kept as high * base + low.
   // Big integers would allocate for each edge.
-  base = i128(1) << 64
   var high = i128(0), low = -2 * i128(area)
   for at, from in ring {
+    invariant high * base + low == shoelace_sum(ring, at) - 2 * area
+    invariant -at * base <= high <= at * base and -(at + 1) * base <= low <= (at + 1) * base
+
     to = ring[if at + 1 < ring.size { at + 1 } else { 0 }]
     term = i128(to.x) * from.y - i128(from.x) * to.y
-    high += term.floor_div(base)
-    low += term.floor_mod(base)
+    high += term / base
+    low += term % base
   }
 
   high + low.floor_div(base) >= 0
@@ -128,10 +132,12 @@ spec fn circle_determinant(p: Point, a: Point, b: Point, c: Point) -> Int {
     + dot_at(p, c, c) * cross_at(p, a, b)
 }
 
-// The shoelace formula.
-pub spec fn doubled_clockwise_area(ring: [Point]) -> Int {
-  range_list(0, ring.size).sum(at => {
-    (from, to) = (ring[at], ring[(at + 1) % ring.size])
-    to.x * from.y - from.x * to.y
-  })
+// The shoelace formula, over a ring's first `count` edges. Over them all, it's twice the area that
+// a clockwise ring encloses.
+pub spec fn shoelace_sum(ring: [Point], count: Int) -> Int {
+  require 0 <= count <= ring.size
+
+  if count == 0 { return 0 }
+  (from, to) = (ring[count - 1], ring[count % ring.size])
+  shoelace_sum(ring, count - 1) + to.x * from.y - from.x * to.y
 }

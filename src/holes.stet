@@ -2,7 +2,7 @@
 
 import graph { UnionFind }
 import ./filtration { Filtration }
-import ./geometry { Point, encloses_at_least }
+import ./geometry { Point, encloses_at_least, shoelace_sum }
 import ./islands { EdgeRoles }
 import ./lifetimes { Lifetime, Opening, are_regions_of, openings, regions_by_half }
 import ./mesh { HalfEdge, half_of, twin }
@@ -100,6 +100,7 @@ pub fn Holes.real_beside(
   filtration: Filtration,
 ) -> Lifetime? {
   proved require @are_of(filtration), spaces.are_of(filtration), filtration.mesh.has(half)
+  claim (result is not none) == @is_real(half, ring, island, least_area, spaces)
 
   region = @region_of[twin(half)]
   hole = @by_region[spaces.closers[region]] else panic("each open hole is listed")
@@ -111,6 +112,23 @@ pub fn Holes.real_beside(
 }
 
 // The rest is only for claims.
+
+pub spec fn Holes.is_real(
+  self,
+  half: HalfEdge,
+  ring: [Point],
+  island: Int,
+  least_area: Int,
+  spaces: Spaces,
+) -> Bool {
+  region = @region_of.get(twin(half)) else return false
+  closer = spaces.closers.get(region) else return false
+  face = spaces.faces.get(region) else return false
+  (spaces.last_islands.get(face) else 0) > island
+    or (@by_region.get(closer) is some(some(hole))
+      and hole.lasts
+      and (least_area == 0 or shoelace_sum(ring, ring.size) >= 2 * least_area))
+}
 
 pub spec fn Holes.are_of(self, filtration: Filtration) -> Bool {
   are_regions_of(@region_of, filtration) and are_listed(@by_region, filtration)
