@@ -214,3 +214,30 @@ pub proof fn the_least_area_changes_no_count_or_range(
       and identical(one.steadiest_range_for(islands), other.steadiest_range_for(islands))
   }
 }
+
+pub proof fn a_larger_least_area_only_takes_small_holes_away(
+  shapes: AlphaShapes,
+  least_size: Int,
+  least_life: Radius,
+  smaller: Int,
+  larger: Int,
+  radius: Radius,
+) {
+  require smaller <= larger
+
+  claim if Cleaner.new(shapes, least_size, least_life, smaller) returns one
+      and Cleaner.new(shapes, least_size, least_life, larger) returns other {
+    if one.shape_at(radius) returns before and other.shape_at(radius) returns after {
+      after.is_thinned_from(before, larger)
+    }
+  }
+
+  if Cleaner.new(shapes, least_size, least_life, smaller) returns one
+      and Cleaner.new(shapes, least_size, least_life, larger) returns other
+      and shapes.filtration.stage_at(radius) returns stage {
+    cleaned.only_small_holes_go(
+      shapes.filtration, shapes.roles, one.holes, one.least_size, one.least_area, other.least_area,
+      stage,
+    )
+  }
+}

@@ -2,13 +2,13 @@
 
 import ./census { LeastSize, island_size, real_count }
 import ./filtration { Filtration }
-import ./geometry { Point }
-import ./holes { Holes, LeastArea }
+import ./geometry { Point, shoelace_sum }
+import ./holes { Holes, LeastArea, Spaces }
 import ./islands { EdgeRoles }
 import ./joins { are_edges_of, least_joined, the_least_is_its_own }
 import ./lifetimes { Lifetime }
 import ./mesh { Mesh }
-import ./shape { Island, Ring, are_joined_by, bare_islands, is_hole, shores }
+import ./shape { Island, Ring, Shore, are_joined_by, bare_islands, is_hole, shores }
 import ./timeline { Arrival, Stage }
 
 // The islands are in order of their least points. The noise is all the other points, in order.
@@ -37,13 +37,46 @@ pub fn at_stage(
   claim result.islands.size
     == real_count(filtration.mesh, filtration.edges.arrived_by(stage), least_size)
 
+  // Only the choice of holes depends on the least area.
+  spec arrived = filtration.edges.arrived_by(stage)
+  spec filled = filtration.triangles.arrived_by(stage)
+  claim without_rings(filtration.mesh, arrived, least_size) returns _
+  claim shores(filtration.mesh, arrived, filled) returns _
+  claim if without_rings(filtration.mesh, arrived, least_size) returns bare {
+    holes.spaces_at(filtration, roles, stage, bare.1) returns _
+  }
+
+  claim if without_rings(filtration.mesh, arrived, least_size) returns bare
+      and holes.spaces_at(filtration, roles, stage, bare.1) returns open
+      and shores(filtration.mesh, arrived, filled) returns all {
+    spec drawn = Sketch {
+      mesh: filtration.mesh,
+      bare: bare.0.islands,
+      island_of: bare.1,
+      shores: all,
+      holes,
+      spaces: open,
+    }
+
+    result.noise == bare.0.noise
+      and result.islands.size == bare.0.islands.size
+      and every k, island in result.islands { drawn.gives(island, k, least_area, all.size) }
+  }
+
   mesh = filtration.mesh
   edges = filtration.edges.arrived_by(stage)
   var (cleaned, island_of) = without_rings(mesh, edges, least_size)
   spaces = holes.spaces_at(filtration, roles, stage, island_of)
-  for shore in shores(mesh, edges, filtration.triangles.arrived_by(stage)) {
+  found = shores(mesh, edges, filtration.triangles.arrived_by(stage))
+  spec sketch = Sketch { mesh, bare: cleaned.islands, island_of, shores: found, holes, spaces }
+  for at, shore in found {
+    invariant cleaned.islands.size == sketch.bare.size
+    invariant every k, each in cleaned.islands { sketch.gives(each, k, least_area, at) }
+
     owner = island_of[shore.vertices[0]] else continue
     ring = shore.ring(mesh)
+    prove sketch.ring(owner, at) == ring
+    prove every k in 0..sketch.bare.size { k == owner or sketch.ring(k, at) is none }
     edit island = cleaned.islands[owner]
     if not is_hole(ring) {
       island.outline = ring
@@ -53,7 +86,13 @@ pub fn at_stage(
     }
   }
 
-  for edit island in cleaned.islands { island.holes.sort_with((a, b) => a.ring < b.ring) }
+  for edit island in cleaned.islands {
+    invariant cleaned.islands.size == sketch.bare.size
+    invariant every k, each in cleaned.islands { sketch.gives(each, k, least_area, found.size) }
+
+    island.holes.sort_with((a, b) => a.ring < b.ring)
+  }
+
   cleaned
 }
 
@@ -71,6 +110,7 @@ fn without_rings(
 
   claim result.0.shares_out(mesh.points)
   claim result.0.islands.size == real_count(mesh, edges, least_size)
+  claim every island in result.0.islands { island.holes.is_empty() }
   claim result.1.size == mesh.points.size
   claim every place in result.1 {
     if place is some(k) { k < result.0.islands.size }
@@ -113,6 +153,135 @@ fn without_rings(
 }
 
 // The rest is only for claims.
+
+// It has gained no hole, and only lacks some that are below the area. All else is the same.
+pub spec fn CleanedShape.is_thinned_from(self, before: CleanedShape, area: Int) -> Bool {
+  @noise == before.noise
+    and @islands.size == before.islands.size
+    and every k, island in @islands { island.is_thinned_from(before.islands[k], area) }
+}
+
+spec fn RealIsland.is_thinned_from(self, before: RealIsland, area: Int) -> Bool {
+  @points == before.points
+    and @outline == before.outline
+    and (every hole in @holes { before.has_hole(hole.ring) })
+    and every hole in before.holes {
+      @has_hole(hole.ring) or shoelace_sum(hole.ring, hole.ring.size) < 2 * area
+    }
+}
+
+pub proof fn only_small_holes_go(
+  filtration: Filtration,
+  roles: EdgeRoles,
+  holes: Holes,
+  least_size: LeastSize,
+  smaller: LeastArea,
+  larger: LeastArea,
+  stage: Stage,
+) {
+  require holes.are_of(filtration), roles.come_from(filtration.edges), smaller <= larger
+  claim if at_stage(filtration, roles, holes, least_size, smaller, stage) returns before
+      and at_stage(filtration, roles, holes, least_size, larger, stage) returns after {
+    after.is_thinned_from(before, larger)
+  }
+
+  (mesh, edges) = (filtration.mesh, filtration.edges.arrived_by(stage))
+  if at_stage(filtration, roles, holes, least_size, smaller, stage) returns before
+      and at_stage(filtration, roles, holes, least_size, larger, stage) returns after
+      and without_rings(mesh, edges, least_size) returns bare
+      and holes.spaces_at(filtration, roles, stage, bare.1) returns spaces
+      and shores(mesh, edges, filtration.triangles.arrived_by(stage)) returns all {
+    sketch = Sketch { mesh, bare: bare.0.islands, island_of: bare.1, shores: all, holes, spaces }
+    prove every k, island in after.islands {
+      island.is_thinned_from(before.islands[k], larger)
+    } by {
+      an_island_is_thinned(sketch, k, before.islands[k], island, smaller, larger)
+    }
+  }
+}
+
+proof fn an_island_is_thinned(
+  sketch: Sketch,
+  k: Int,
+  before: RealIsland,
+  after: RealIsland,
+  smaller: Int,
+  larger: Int,
+) {
+  require 0 <= k < sketch.bare.size, 0 <= smaller <= larger
+  require sketch.gives(before, k, smaller, sketch.shores.size)
+  require sketch.gives(after, k, larger, sketch.shores.size)
+  claim after.is_thinned_from(before, larger)
+
+  prove every at in 0..sketch.shores.size {
+    if sketch.real_hole(k, at, larger) is some(ring) { sketch.real_hole(k, at, smaller) == ring }
+  }
+
+  prove every at in 0..sketch.shores.size {
+    if sketch.real_hole(k, at, smaller) is some(ring) {
+      sketch.real_hole(k, at, larger) == ring or shoelace_sum(ring, ring.size) < 2 * larger
+    }
+  }
+}
+
+spec fn RealIsland.has_hole(self, ring: Ring) -> Bool {
+  any hole in @holes { hole.ring == ring }
+}
+
+// What a cleaned shape is drawn from. None of it depends on the least area.
+spec data Sketch {
+  mesh: Mesh,
+  bare: List<RealIsland>,
+  island_of: List<Size?>,
+  shores: List<Shore>,
+  holes: Holes,
+  spaces: Spaces,
+}
+
+// Island k has the outline and the real holes that are among the first `count` shores.
+spec fn Sketch.gives(self, island: RealIsland, k: Int, least_area: Int, count: Int) -> Bool {
+  require 0 <= k < @bare.size, 0 <= count <= @shores.size
+
+  island.points == @bare[k].points
+    and island.outline == @outline(k, count)
+    and (every hole in island.holes {
+      any at in 0..count { @real_hole(k, at, least_area) == hole.ring }
+    })
+    and every at in 0..count {
+      if @real_hole(k, at, least_area) is some(ring) { island.has_hole(ring) }
+    }
+}
+
+spec fn Sketch.outline(self, k: Int, count: Int) -> Ring {
+  require 0 <= k < @bare.size, 0 <= count <= @shores.size
+
+  if count == 0 { return @bare[k].outline }
+  if @ring(k, count - 1) is some(ring) and not is_hole(ring) {
+    ring
+  } else {
+    @outline(k, count - 1)
+  }
+}
+
+spec fn Sketch.real_hole(self, k: Int, at: Int, least_area: Int) -> Ring? {
+  require 0 <= at < @shores.size
+
+  ring = try @ring(k, at)
+  if is_hole(ring) and @holes.is_real(@shores[at].first, ring, k, least_area, @spaces) {
+    ring
+  } else {
+    none
+  }
+}
+
+// The ring of a shore, if it's one of island k's.
+spec fn Sketch.ring(self, k: Int, at: Int) -> Ring? {
+  require 0 <= at < @shores.size
+
+  shore = @shores[at]
+  owner = try @island_of.get(try shore.vertices.first())
+  if owner == k and @mesh.has_vertices(shore.vertices) { shore.ring(@mesh) } else { none }
+}
 
 // Each point is on exactly one island or is noise, and never both.
 pub spec fn CleanedShape.shares_out(self, points: [Point]) -> Bool {
