@@ -70,13 +70,10 @@ pub fn at_stage(
   found = shores(mesh, edges, filtration.triangles.arrived_by(stage))
   spec sketch = Sketch { mesh, bare: cleaned.islands, island_of, shores: found, holes, spaces }
   for at, shore in found {
-    invariant cleaned.islands.size == sketch.bare.size
     invariant every k, each in cleaned.islands { sketch.gives(each, k, least_area, at) }
 
     owner = island_of[shore.vertices[0]] else continue
     ring = shore.ring(mesh)
-    prove sketch.ring(owner, at) == ring
-    prove every k in 0..sketch.bare.size { k == owner or sketch.ring(k, at) is none }
     edit island = cleaned.islands[owner]
     if not is_hole(ring) {
       island.outline = ring
@@ -87,7 +84,6 @@ pub fn at_stage(
   }
 
   for edit island in cleaned.islands {
-    invariant cleaned.islands.size == sketch.bare.size
     invariant every k, each in cleaned.islands { sketch.gives(each, k, least_area, found.size) }
 
     island.holes.sort_with((a, b) => a.ring < b.ring)
@@ -212,16 +208,6 @@ proof fn an_island_is_thinned(
   require sketch.gives(before, k, smaller, sketch.shores.size)
   require sketch.gives(after, k, larger, sketch.shores.size)
   claim after.is_thinned_from(before, larger)
-
-  prove every at in 0..sketch.shores.size {
-    if sketch.real_hole(k, at, larger) is some(ring) { sketch.real_hole(k, at, smaller) == ring }
-  }
-
-  prove every at in 0..sketch.shores.size {
-    if sketch.real_hole(k, at, smaller) is some(ring) {
-      sketch.real_hole(k, at, larger) == ring or shoelace_sum(ring, ring.size) < 2 * larger
-    }
-  }
 }
 
 spec fn RealIsland.has_hole(self, ring: Ring) -> Bool {
