@@ -58,11 +58,13 @@ A `Radius` is the exact square root of a fraction. Make one with `from_int`, `fr
 
 ## Tell what's real from the noise
 
-Each false sighting is an island, and most holes are brief. A `Cleaner` sets those apart by two thresholds: a least size, in distinct points, and a least life, which is a `Radius`.
+Each false sighting is an island, and most holes are brief. A `Cleaner` sets those apart by three thresholds: a least size, in distinct points, a least life, which is a `Radius`, and a least area, in whole square units.
 
 - An island is real if it has at least the least size. The points of all other islands are noise.
-- A hole of a real island is real if its death minus its birth is at least the least life. That's decided exactly.
-- It's also real, however brief, if another real island lies anywhere inside its ring, so that a map never paints one island over another.
+- A hole of a real island is real if its death minus its birth is at least the least life, and its area is at least the least area. Both are decided exactly.
+- It's also real, however brief or small, if another real island lies anywhere inside its ring, so that a map never paints one island over another.
+
+A hole's area is all that its ring encloses at the radius that you ask for, so it shrinks as the radius grows. Noise inside the ring can shorten the hole's life, but takes nothing off its area, and nor does an edge that sticks into it.
 
 ```stet
 import shapes/alphashapes { AlphaShapes, Cleaner, Point, Radius }
@@ -70,7 +72,7 @@ import shapes/alphashapes { AlphaShapes, Cleaner, Point, Radius }
 fn main() {
   points = [(0, 0), (6, 0), (6, 8), (0, 8), (26, 0)].map(((x, y)) => Point { x, y })
   shapes = AlphaShapes(points)
-  cleaner = Cleaner(shapes, least_size: 4, least_life: Radius.from_int(1))
+  cleaner = Cleaner(shapes, least_size: 4, least_life: Radius.from_int(1), least_area: 48)
 
   if cleaner.steadiest_range_for(1) is some(range) {
     cleaned = cleaner.shape_at(range.from)
@@ -83,7 +85,7 @@ fn main() {
 }
 ```
 
-`Cleaner(…)` fails with `InvalidLeastSize` if the size is below 1. The least life is zero if you leave it out. A cleaner borrows its shapes, so it can't outlive them.
+`Cleaner(…)` fails with `InvalidLeastSize` if the size is below 1, or else with `InvalidLeastArea` if the area is negative. The least life and the least area are zero if you leave them out. A cleaner borrows its shapes, so it can't outlive them.
 
 | Method of `Cleaner` | What it returns |
 |-|-|
@@ -102,7 +104,7 @@ demo/main.stet finds three colonies and a lagoon in a made-up survey that has so
 
 ## Speed
 
-Building takes O(n log n) time. On one core, a million scattered points took about 3 s to build, 0.5 s for a shape and 5 s for the lifetimes. A cleaner and its ranges took about 3 s, and each cleaned shape after that 0.8 s. Neighbors that are over 2^30 apart need big integers, and a million of those took 11 s to build. bench/main.stet measures these, and peaks at 1.9 GB.
+Building takes O(n log n) time. On one core, a million scattered points took about 3 s to build, 0.5 s for a shape and 5 s for the lifetimes. A cleaner and its ranges took about 3 s, and each cleaned shape after that 0.8 s, with or without a least area. Neighbors that are over 2^30 apart need big integers, and a million of those took 11 s to build. bench/main.stet measures these, and peaks at 2.5 GB.
 
 ## What's proved
 
@@ -123,11 +125,16 @@ These hold for all points and radii, in every call that returns. They rest on th
 - `radii_for_exactly` returns just the radii that give that many islands, and `radius_for_at_most` the least that gives at most that many. Each returns none only if no radius does.
 
 **Real islands**
-- A cleaner is refused just when its least size is below 1.
+- A cleaner is refused just when its least size is below 1 or its least area is negative. The error is that of the size if that's bad, and otherwise that of the area.
 - The islands of a cleaned shape have just the points of those plain islands that have the least size, in the same order. The noise is the points of the others, in order. So each point is on exactly one real island or is noise, never both.
 - `island_count_at` gives the number of islands in the cleaned shape, and a radius is in one of `ranges_for` a number just when that's the number.
 - The ranges are in increasing order, none is empty, and no two touch.
-- `steadiest_range_for` returns one of those ranges, or none just when there are none. That it's the longest is only tested, and so are a cleaned shape's outlines and holes.
+- `steadiest_range_for` returns one of those ranges, or none just when there are none. That it's the longest is only tested, and so is that a cleaned shape has the right outlines and holes.
+
+**The least area**
+- It changes no island's points or outline, and no noise, count or range.
+- Raising it never brings back a hole's ring, and only takes away rings whose area is below it.
+- A ring's area, by the shoelace formula, is compared with it exactly, for any coordinates. That a small hole is left out just when no real island lies inside it is only tested.
 
 **Input**
 - `points()` has just the points that were given. The same points, in any order and with any repeats, build an identical `AlphaShapes`.
@@ -161,5 +168,6 @@ Most of these are compared with a slow model of the disks that shares no code wi
 - A shape's `strays()`, `outlines()` and `holes()` list those of its islands.
 - All of `lifetimes()`: the births, deaths and lengths are right, in order, and agree with the shapes and the counts. A hole's edge borders it, and its triangle is the last of it to fill.
 - A cleaned shape has the plain one's outlines, and just its real holes, in order, each with its own lifetime. That's compared with a model that finds what lies inside each ring from the coordinates (tests/cleaned.tests).
+- The holes that a least area leaves keep their order and their lifetimes, and a least area of zero leaves out none.
 - A hole's life is compared exactly with the least life, and the steadiest range is the first of the longest. The model writes out the roots to 2,000 binary places.
 - Radii print, and convert to and from floats, as described, and `square()` is right.
