@@ -110,31 +110,36 @@ Building takes O(n log n) time. On one core, a million scattered points took abo
 
 These hold for all points and radii, in every call that returns. They rest on the claims of Stet's own libraries, a few of which are assumed. Most of the claims are in alphashapes.stet, cleaner.stet and laws.stet.
 
+Two things that the rules below build on are only tested:
+- **That the right edges and triangles are listed.** The rules are about those that `edges()` and `triangles()` list, and would still hold if one were missing.
+- **That outlines and holes are traced correctly,** in plain and cleaned shapes. That includes which way each ring runs, and where it starts.
+
 **Radii**
-- Each listed triangle's radius is exactly that of the circle through its corners. Each listed edge's is exactly half its length, or else that of a triangle. Which of those an edge gets is only tested, and so is that the right edges and triangles are listed.
+- Each listed triangle's radius is exactly that of the circle through its corners. Each listed edge's is exactly half its length, or else that of a triangle. Which of those an edge gets is only tested.
 - `edges_at` and `triangles_at` hold just the listed parts whose radius has been reached. So those that tie appear together, and those that differ, however slightly, don't.
 - A larger radius never removes an edge or a triangle, and never increases the number of islands.
-- `edges()` and `triangles()` are in order of radius, and `radii()` starts at zero and strictly increases.
+- `edges()` and `triangles()` are in order of radius, and `radii()` starts at zero and strictly increases. That it has just the radii at which the shape changes is only tested.
 - `from_int`, `from_square` and comparing two radii are exact. So are the tests for a left turn, an obtuse angle and a point in a circle.
 
 **Islands**
 - The islands of `shape_at` are just the groups of points that `edges_at` connects. Each point is on one island, no edge leaves an island, and no island is in two pieces.
-- An island's outline and holes pass only through its own points. That they're the right rings is only tested.
-- The islands, their points and their holes are in the order given above.
-- `counts_at` gives the sizes of `points`, `edges_at` and `triangles_at`, and the number of islands in `shape_at`. Islands minus holes equals vertices minus edges plus triangles. That the holes which it counts are those of the shape is only tested.
+- An island's outline and holes pass only through its own points.
+- The islands are in order of their least points. Each island's points are sorted, and so is its list of holes.
+- `counts_at` gives the sizes of `points`, `edges_at` and `triangles_at`, and the number of islands in `shape_at`.
+- In `counts_at`, islands minus holes equals vertices minus edges plus triangles. That `shape_at` has that many holes is only tested.
 - `radii_for_exactly` returns just the radii that give that many islands, and `radius_for_at_most` the least that gives at most that many. Each returns none only if no radius does.
 
 **Real islands**
 - A cleaner is refused just when its least size is below 1 or its least area is negative. The error is that of the size if that's bad, and otherwise that of the area.
-- The islands of a cleaned shape have just the points of those plain islands that have the least size, in the same order. The noise is the points of the others, in order. So each point is on exactly one real island or is noise, never both.
-- `island_count_at` gives the number of islands in the cleaned shape, and a radius is in one of `ranges_for` a number just when that's the number.
+- A cleaned shape's islands are the plain ones that have at least the least size, with the same points and in the same order. The noise is the points of the others, in order. So each point is on exactly one real island or is noise, never both.
+- `island_count_at` gives the number of islands in the cleaned shape. A radius is in one of `ranges_for(n)` just when that number is n.
 - The ranges are in increasing order, none is empty, and no two touch.
-- `steadiest_range_for` returns one of those ranges, or none just when there are none. That it's the longest is only tested, and so is that a cleaned shape has the right outlines and holes.
+- `steadiest_range_for` returns one of those ranges, or none just when there are none. That it's the longest is only tested.
 
-**The least area**
-- It changes no island's points or outline, and no noise, count or range.
-- Raising it never brings back a hole's ring, and only takes away rings whose area is below it.
-- A ring's area, by the shoelace formula, is compared with it exactly, for any coordinates. That a small hole is left out just when no real island lies inside it is only tested.
+**Real holes**
+- The least area changes no island's points or outline, and no noise, count or range.
+- Raising the least area never brings a hole back, and only takes away holes whose area is below it. A ring's area is compared with it exactly, for any coordinates.
+- The rest of the choice of holes is only tested: that a small or brief hole is left out, that one with a real island inside it stays, and that one which is large enough and lasts long enough stays.
 
 **Input**
 - `points()` has just the points that were given. The same points, in any order and with any repeats, build an identical `AlphaShapes`.
