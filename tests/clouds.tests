@@ -32,6 +32,8 @@ pub fn cloud(layout: Layout, size: Size, seed: Int) -> List<Point> {
 
 pub fn at(x: Int, y: Int) -> Point { Point { x, y } }
 
+pub fn points_at(pairs: [(Int, Int)]) -> List<Point> { pairs.map(((x, y)) => at(x, y)) }
+
 // Every point whose coordinates are both from low to high.
 pub fn grid(low: Int, high: Int) -> List<Point> {
   side = high - low + 1
