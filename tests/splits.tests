@@ -1,7 +1,9 @@
 // Which part of a split hole keeps its birth.
 
 import alphashapes { AlphaShapes, Cleaner, Point, Radius, Ring }
-import ./clouds { at, points_at }
+import random
+import ./clouds { Layout, at, cloud, grid, points_at }
+import ./model
 
 // The ring, birth and death of each real hole at radius 5, with least size 4.
 fn real_holes(points: [Point], least_life: F64) -> List<(Ring, Radius, Radius?)> {
@@ -35,4 +37,92 @@ test "a half that lasts longer keeps it, though its ring comes second" {
   lagoon = points_at([(0, 0), (8, -1), (17, 0), (0, 8), (8, 9), (17, 8)])
   right = points_at([(8, -1), (8, 9), (17, 8), (17, 0)])
   expect real_holes(lagoon, 1.5) == [(right, Radius.from_square(41, 2), Radius.from_square(41))]
+}
+
+// A hole's entry, with the ring that it has just before it closes.
+type Entry { birth: Radius, death: Radius, triangle: [Point; 3], last_ring: Ring }
+
+// In order of their last rings.
+fn entries(shapes: AlphaShapes) -> List<Entry> {
+  var found = List<Entry>()
+  radii = shapes.radii()
+  for life in shapes.lifetimes() {
+    :hole(hole) = life.feature else continue
+    death = life.death else panic("every hole closes")
+    before = radii.last_where(radius => radius.compare(death) < 0) else panic("zero is listed")
+    last_ring = ring_around(shapes.shape_at(before).holes(), hole.closed_by)
+      else panic("a hole is open until it closes")
+    found.push(Entry { birth: life.birth, death, triangle: hole.closed_by, last_ring })
+  }
+
+  found.sorted_by(entry => entry.last_ring)
+}
+
+// The innermost one.
+fn ring_around(rings: [Ring], triangle: [Point; 3]) -> Ring? {
+  rings.filter(ring => model.surrounds(ring, triangle)).max_by(ring => ring[0])
+}
+
+// A grid with many gaps, whose holes often close together. A slant gives them other shapes.
+fn gridded_survey(seed: Int) -> List<Point> {
+  var rng = random.new(seed)
+  (gaps, slant) = (2 + rng.below(5), rng.below(3))
+  grid(0, 6)
+    .filter(_ => rng.below(8) >= gaps)
+    .map(point => at(2 * point.x + slant * point.y, 2 * point.y))
+}
+
+test "an open hole is the part of it that closes last, and then the first by its ring" (
+  layout: Layout,
+  seed: Int,
+) {
+  expect_rightful_births(AlphaShapes(cloud(layout, seed.floor_mod(30), seed)))
+}
+
+test "so it is in gridded surveys" (seed: Int) {
+  expect_rightful_births(AlphaShapes(gridded_survey(seed)))
+}
+
+fn expect_rightful_births(shapes: AlphaShapes) {
+  (all, cleaner) = (entries(shapes), Cleaner(shapes, 1))
+  for radius in shapes.radii() {
+    holes = cleaner.shape_at(radius).islands.flat_map(island => island.holes)
+    rings = holes.map(hole => hole.ring)
+    var parts = Map<Ring, List<Entry>>()
+    for entry in all.filter(entry => radius.compare(entry.death) < 0) {
+      if ring_around(rings, entry.triangle) is some(ring) {
+        parts.get_or_insert(ring, []).push(entry)
+      } else {
+        expect radius.compare(entry.birth) < 0
+      }
+    }
+
+    for hole in holes {
+      inside = parts[hole.ring]
+      heir = inside.first_where(one => inside.all(other => other.death.compare(one.death) <= 0))
+        else never
+      expect inside.filter(part => part.birth.compare(radius) <= 0) == [heir]
+      expect hole.lifetime.birth == heir.birth and hole.lifetime.death == heir.death
+      expect hole.lifetime.feature is :hole(named) and named.closed_by == heir.triangle
+    }
+  }
+}
+
+test "a point that joins nothing until a hole has closed doesn't change its life" (seed: Int) {
+  var rng = random.new(seed)
+  points = gridded_survey(seed)
+  before = entries(AlphaShapes(points))
+  for reach in [20, 20, 1000, 1000] {
+    stray = at(rng.below(2 * reach) - reach + 6, rng.below(2 * reach) - reach + 6)
+    gap = points.map(point => (point.x - stray.x).pow(2) + (point.y - stray.y).pow(2)).min() else 0
+    joins = Radius.from_square(gap, 4)
+    expect closed_before(joins, entries(AlphaShapes(points + [stray])))
+      == closed_before(joins, before)
+  }
+}
+
+fn closed_before(radius: Radius, all: [Entry]) -> List<(Ring, Radius, Radius)> {
+  all
+    .filter(entry => entry.death.compare(radius) < 0)
+    .map(entry => (entry.last_ring, entry.birth, entry.death))
 }
