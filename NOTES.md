@@ -17,6 +17,7 @@
 11. Raising the least area never brings a hole back.
 12. The least area changes no island's points or outline, and no noise, count or range.
 13. A least area of zero leaves out no hole, and costs no time.
+14. A point that joins nothing until after a hole has closed never changes that hole's birth or death.
 
 Rules 2 and 3 are about the plain shapes. The number of real islands rises as well as falls.
 
@@ -24,7 +25,6 @@ Rules 2 and 3 are about the plain shapes. The number of real islands rises as we
 - The shapes are the standard alpha complex, in which each disk is cut back to the ground that is nearest its own point. So an obtuse triangle waits for its circle, though whole disks cover it sooner: (0, 0), (8, 0), (4, 2) is in at 5, and is covered at 2.5.
 - Where four or more points lie on an empty circle, the package picks the diagonals. They arrive with their triangles, so the pick changes no outline or count.
 - An island in `lifetimes()` is named after one of its points. When islands meet, the one that had the most points just before that radius lives on, or the least name of those, by x and then y.
-- When an edge splits a hole, the part that lasts longer keeps the hole's birth, and the other is born then.
 - The edge that opens a hole borders it at its birth, even among tied edges, and opens no other hole. It's on the hole's ring, or on the outline of an island in the hole.
 - A hole that opens and closes at the same radius isn't listed.
 - An island inside a hole is an island of its own, and the hole's ring doesn't go around it.

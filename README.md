@@ -52,6 +52,8 @@ Coordinates can be any Ints. The points may repeat, or lie on one line or circle
 
 With y pointing up, outlines run counterclockwise and holes run clockwise. Both go out and back along an edge that sticks out, so they aren't always simple polygons. Each starts at its least point, by x and then y. The islands are in order of their least points, and each lists its points in order. An island's holes are in order of their first points, and then of the points that follow.
 
+When a hole splits, the part that lasts longest keeps its birth, and the others are born then. If parts close at the same radius, look at their rings just before they close: the part with the ring that comes first, in the order above, keeps the birth. So a point that joins nothing until after a hole has closed never changes that hole's birth or death.
+
 Births and deaths are exact. A lifetime's `length()` is a float that's right to 15 digits, and the list is in order of those, so two that agree that far may come in either order.
 
 A `Radius` is the exact square root of a fraction. Make one with `from_int`, `from_float` or `from_square(numerator, denominator)`, which fail with `InvalidRadius` if it's negative or not finite. Compare two with `==` or `compare`. `square()` gives the fraction. `to_float()` and printing round up, so an edge is still there if you type its radius back into `from_float`, or into `from_int` if it's an Int.
@@ -172,6 +174,7 @@ Most of these are compared with a slow model of the disks that shares no code wi
 - The outlines and holes are closed walks that run the right way, start at their least points and bound just what's filled in. There are as many holes as are counted.
 - A shape's `strays()`, `outlines()` and `holes()` list those of its islands.
 - All of `lifetimes()`: the births, deaths and lengths are right, in order, and agree with the shapes and the counts. A hole's edge borders it, and its triangle is the last of it to fill.
+- The right part of a split hole keeps its birth, in `lifetimes()` and in cleaned shapes, and a point that joins nothing until after a hole has closed doesn't change its birth or death (tests/splits.tests).
 - A cleaned shape has the plain one's outlines, and just its real holes, in order, each with its own lifetime. That's compared with a model that finds what lies inside each ring from the coordinates (tests/cleaned.tests).
 - The holes that a least area leaves keep their order and their lifetimes, and a least area of zero leaves out none.
 - A hole's life is compared exactly with the least life, and the steadiest range is the first of the longest. The model writes out the roots to 2,000 binary places.

@@ -4,14 +4,15 @@ import graph { UnionFind }
 import ./filtration { Filtration }
 import ./geometry { Point, encloses_at_least, shoelace_sum }
 import ./islands { EdgeRoles }
-import ./lifetimes { Lifetime, Opening, are_regions_of, openings, regions_by_half }
+import ./lifetimes { Lifetime, Opening, openings }
 import ./mesh { HalfEdge, half_of, twin }
 import ./radius { Radius, compare_sums }
+import ./regions { Regions, are_regions_of }
 import ./timeline { Arrival, Stage }
 
 pub type LeastArea = Int where it >= 0
 
-// Regions are numbered as in lifetimes.stet. A hole is listed under the region that closes it.
+// Regions are numbered as in regions.stet. A hole is listed under the region that closes it.
 pub type Holes { region_of: List<Size>, by_region: List<Hole?> }
 
 type Hole { opening: Opening, lasts: Bool }
@@ -20,16 +21,16 @@ pub fn Holes.new(filtration: Filtration, roles: EdgeRoles, least_life: Radius) -
   proved require roles.come_from(filtration.edges)
   claim result.are_of(filtration)
 
-  region_of = regions_by_half(filtration)
+  regions = Regions(filtration)
   var by_region = List<Hole?>.filled(filtration.triangles.arrivals.size + 1, none)
-  for opening in openings(filtration, roles.loops, region_of) {
-    by_region[opening.region] = Hole {
+  for opening in openings(filtration, roles.loops, regions) {
+    by_region[regions.by_half[opening.triangle.id]] = Hole {
       opening,
       lasts: lasts(opening.lifetime(filtration), least_life),
     }
   }
 
-  Holes { region_of, by_region }
+  Holes { region_of: regions.by_half, by_region }
 }
 
 fn lasts(life: Lifetime, least_life: Radius) -> Bool {

@@ -6,6 +6,7 @@ import ./geometry { Point }
 import ./islands { EdgeRoles }
 import ./mesh { Vertex, half_of, twin }
 import ./radius { Radius, difference }
+import ./regions { Regions, outside }
 import ./timeline { Arrival, Timeline }
 
 // A feature is there from its birth up to but not including its death. Islands are born at radius
@@ -19,8 +20,9 @@ pub type Feature = island(IslandFeature) | hole(HoleFeature)
 // this one had at the end.
 pub data IslandFeature { name: Point, size: Int, joins: Point? }
 
-// When an edge splits a hole, the part that lasts longer is the old hole, and the other is new.
-// The edge borders the hole at its birth, and opens no other.
+// When an edge splits a hole, the part that lasts longer is the old hole, and the other is new. If
+// they close together, it's the one with the ring that comes first just before then. The edge
+// borders the hole at its birth, and opens no other.
 pub data HoleFeature { opened_by: [Point; 2], closed_by: [Point; 3] }
 
 // Death minus birth, right to 15 digits. It's infinite for the last island.
@@ -33,7 +35,7 @@ pub fn longest_first(filtration: Filtration, roles: EdgeRoles) -> List<Lifetime>
   proved require roles.come_from(filtration.edges)
 
   var lifetimes = of_islands(filtration, roles.bridges)
-  holes = openings(filtration, roles.loops, regions_by_half(filtration))
+  holes = openings(filtration, roles.loops, Regions(filtration))
   for opening in holes { lifetimes.push(opening.lifetime(filtration)) }
   lifetimes.sort_by(lifetime => -lifetime.length())
   lifetimes
@@ -119,50 +121,31 @@ fn NamedIslands.hand_over(edit self, lost: Vertex, kept: Vertex) -> Size {
   size
 }
 
-// The regions that aren't filled in are numbered from the last to be filled to the first, so the
-// least number in a set, which is its root, is the triangle that closes it.
-const outside: Size = 0
-
-// The triangle on each half-edge's left, by its number as a region.
-pub fn regions_by_half(filtration: Filtration) -> List<Size> {
-  claim are_regions_of(result, filtration)
-
-  mesh = filtration.mesh
-  triangles = filtration.triangles.arrivals
-  var region_of = List.filled(2 * mesh.edge_count(), outside)
-  for index, triangle in triangles {
-    for side in mesh.sides(triangle.id) { region_of[side] = triangles.size - index }
-  }
-
-  region_of
-}
-
-// A hole, as the edge that opens it and the region that closes it.
-pub data Opening { edge: Arrival, region: Size }
+// A hole, as the edge that opens it and the triangle that closes it.
+pub data Opening { edge: Arrival, triangle: Arrival }
 
 pub fn Opening.lifetime(self, filtration: Filtration) -> Lifetime {
   proved require @is_in(filtration)
 
-  (mesh, triangles) = (filtration.mesh, filtration.triangles.arrivals)
-  triangle = triangles[triangles.size - @region]
-  hole = HoleFeature { opened_by: mesh.ends(@edge.id), closed_by: mesh.corners(triangle.id) }
+  mesh = filtration.mesh
+  hole = HoleFeature { opened_by: mesh.ends(@edge.id), closed_by: mesh.corners(@triangle.id) }
   Lifetime {
     feature: :hole(hole),
     birth: filtration.radius(@edge.stage),
-    death: filtration.radius(triangle.stage),
+    death: filtration.radius(@triangle.stage),
   }
 }
 
 // This runs time backward. Each triangle is then a new hole, and taking away a loop edge merges the
-// regions on its two sides. Of those that merge at one radius, all but the last to close are the
-// holes that opened then.
-pub fn openings(filtration: Filtration, loops: Timeline, region_of: [Size]) -> List<Opening> {
+// regions on its two sides. Of those that merge at one radius, all but the least are the holes that
+// opened then.
+pub fn openings(filtration: Filtration, loops: Timeline, regions: Regions) -> List<Opening> {
   proved require every edge in loops.arrivals { filtration.edges.arrivals.has(edge) }
-  proved require are_regions_of(region_of, filtration)
+  proved require regions.are_of(filtration)
   claim every opening in result { opening.is_in(filtration) }
 
-  triangles = filtration.triangles.arrivals
-  var regions = UnionFind.new(), found = List<Opening>()
+  (region_of, triangles) = (regions.by_half, regions.triangles)
+  var merged = UnionFind.new(), found = List<Opening>()
   for tied in reverse loops.arrivals.chunks_by(edge => edge.stage) {
     // Tied edges open their holes together, so all their sides are found before any is taken away.
     var walls = List<Wall>()
@@ -171,15 +154,15 @@ pub fn openings(filtration: Filtration, loops: Timeline, region_of: [Size]) -> L
         filtration.edges.arrivals.has(wall.edge) and max(wall.near, wall.far) <= triangles.size
       }
 
-      near = regions.find(region_of[half_of(edge.id)])
-      far = regions.find(region_of[twin(half_of(edge.id))])
+      near = merged.find(region_of[half_of(edge.id)])
+      far = merged.find(region_of[twin(half_of(edge.id))])
       walls.push(Wall { edge, near, far })
     }
 
-    for wall in take_away(edit regions, walls) {
+    for wall in take_away(edit merged, walls) {
       // A hole that closes at the radius where it opens is in no shape.
-      if triangles[triangles.size - wall.far].stage == wall.edge.stage { continue }
-      found.push(Opening { edge: wall.edge, region: wall.far })
+      triangle = triangles[wall.far - 1]
+      if triangle.stage != wall.edge.stage { found.push(Opening { edge: wall.edge, triangle }) }
     }
   }
 
@@ -192,8 +175,8 @@ type Wall { edge: Arrival, near: Size, far: Size }
 fn Wall.turned(self) -> Wall { Wall { edge: @edge, near: @far, far: @near } }
 
 // Merges the regions that some walls part, and returns the walls, each turned so that its far side
-// is the hole that it opened. The regions that merge into one form a tree, whose root is the one
-// that closes last. Each of the others gets its wall that leads toward that root.
+// is the hole that it opened. The regions that merge into one form a tree, whose root is the
+// least. Each of the others gets its wall that leads toward that root.
 fn take_away(edit regions: UnionFind, walls: [Wall]) -> List<Wall> {
   proved require every wall in walls { max(wall.near, wall.far) < 1 << 32 }
   claim every wall in result { wall.is_among(walls) and wall.far != outside }
@@ -237,13 +220,8 @@ fn take_away(edit regions: UnionFind, walls: [Wall]) -> List<Wall> {
   outward
 }
 
-pub spec fn are_regions_of(region_of: [Size], filtration: Filtration) -> Bool {
-  region_of.size == 2 * filtration.mesh.edge_count()
-    and every region in region_of { region <= filtration.triangles.arrivals.size }
-}
-
 pub spec fn Opening.is_in(self, filtration: Filtration) -> Bool {
-  filtration.edges.arrivals.has(@edge) and outside < @region <= filtration.triangles.arrivals.size
+  filtration.edges.arrivals.has(@edge) and filtration.triangles.arrivals.has(@triangle)
 }
 
 spec fn Wall.is_among(self, walls: [Wall]) -> Bool { walls.has(self) or walls.has(@turned()) }

@@ -39,6 +39,15 @@ test "a half that lasts longer keeps it, though its ring comes second" {
   expect real_holes(lagoon, 1.5) == [(right, Radius.from_square(41, 2), Radius.from_square(41))]
 }
 
+// The lower half has an inner edge from (0, 0) to (6, -12), which would come before either ring.
+test "an edge that only arrives as its half closes doesn't count" {
+  upper = points_at([(0, 0), (6, 12), (14, 8), (14, 0)])
+  shapes = AlphaShapes(upper + points_at([(14, -8), (6, -12), (3, -11)]))
+  holes = Cleaner(shapes, 1).shape_at(Radius.from_int(7)).islands[0].holes
+  expect holes[0].ring == upper
+  expect holes.map(hole => hole.lifetime.birth) == [Radius.from_square(45), Radius.from_int(7)]
+}
+
 // A hole's entry, with the ring that it has just before it closes.
 type Entry { birth: Radius, death: Radius, triangle: [Point; 3], last_ring: Ring }
 
@@ -81,6 +90,14 @@ test "an open hole is the part of it that closes last, and then the first by its
 
 test "so it is in gridded surveys" (seed: Int) {
   expect_rightful_births(AlphaShapes(gridded_survey(seed)))
+}
+
+// Both halves start at (0, 0), and each has many triangles, whose inner edges are on neither ring.
+test "so it is where the halves lie on two equal circles" (seed: Int) {
+  var rng = random.new(seed)
+  rim = grid(1, 15).filter(point => (point.x - 7).pow(2) + (point.y - 4).pow(2) == 65)
+  shore = (rim + rim.map(point => at(point.x, -point.y))).filter(_ => rng.below(2) == 0)
+  expect_rightful_births(AlphaShapes(shore + [at(0, 0), at(14, 0)]))
 }
 
 fn expect_rightful_births(shapes: AlphaShapes) {
