@@ -1,6 +1,8 @@
 // The list of births and deaths.
 
-import alphashapes { AlphaShapes, HoleFeature, IslandFeature, Lifetime, Point, Radius, Triangle }
+import alphashapes {
+  AlphaShapes, Cleaner, HoleFeature, IslandFeature, Lifetime, Point, Radius, Triangle,
+}
 import big { Integer }
 import graph
 import ./clouds { Layout, at, cloud, grid }
@@ -47,6 +49,33 @@ test "a brief hole at a large radius comes after an island that lasts longer" {
 test "a hole that's listed has a length" {
   lifetimes = AlphaShapes([at(0, 0), at(20_000, 1), at(-1, 20_001)]).lifetimes()
   expect lifetimes[3].feature is :hole(_) and lifetimes[3].length() > 0.0
+}
+
+fn rectangle(width: Int, height: Int) -> AlphaShapes {
+  AlphaShapes([at(0, 0), at(width, 0), at(width, height), at(0, height)])
+}
+
+fn hole_entries(shapes: AlphaShapes) -> List<Lifetime> {
+  shapes.lifetimes().filter(life => life.feature is :hole(_))
+}
+
+// Whether a hole is on the map at its birth, with its own length as the least life.
+fn meets_its_length(hole: Lifetime, shapes: AlphaShapes) -> Bool {
+  Cleaner(shapes, 1, Radius.from_float(hole.length()))
+    .shape_at(hole.birth).islands
+    .any(island => island.holes.any(real => real.lifetime == hole))
+}
+
+test "a rectangle's hole meets a least life that's copied from its length" {
+  sides = each([(1 << 62, 1 << 62)] + grid(1, 20).map(point => (point.x, point.y)))
+  shapes = rectangle(sides.0, sides.1)
+  [hole] = hole_entries(shapes) else panic("there's one hole")
+  expect meets_its_length(hole, shapes)
+}
+
+test "a hole's length is rounded down, unless it's exact" {
+  expect 0.0 < 0.20710678118654754 - hole_entries(rectangle(1, 1))[0].length() < 1e-15
+  expect hole_entries(rectangle(6, 8))[0].length() == 1.0
 }
 
 test "a right or obtuse triangle never has a hole" {
