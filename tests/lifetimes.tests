@@ -130,6 +130,26 @@ test "each length is the exact death minus birth, to 15 digits" (layout: Layout,
   }
 }
 
+test "no hole's length is above its exact life, and each hole meets its own" (
+  layout: Layout,
+  seed: Int,
+) {
+  shapes = AlphaShapes(cloud(layout, seed.floor_mod(20), seed))
+  for hole in hole_entries(shapes) {
+    life = (hole.birth, hole.death else panic("every hole closes"))
+    expect model.compare_lengths((Radius.zero(), Radius.from_float(hole.length())), life) <= 0
+    expect meets_its_length(hole, shapes)
+  }
+}
+
+test "an island's length is its death, rounded up as any radius is" (layout: Layout, seed: Int) {
+  for life in AlphaShapes(cloud(layout, seed.floor_mod(20), seed)).lifetimes() {
+    if life.feature is :island(_) and life.death is some(death) {
+      expect life.length() == death.to_float()
+    }
+  }
+}
+
 test "a hole is born with its edge, and dies with its triangle" (layout: Layout, seed: Int) {
   shapes = AlphaShapes(cloud(layout, seed.floor_mod(20), seed))
   (edges, triangles) = (shapes.edges(), shapes.triangles())
