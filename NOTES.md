@@ -18,6 +18,7 @@
 12. The least area changes no island's points or outline, and no noise, count or range.
 13. A least area of zero leaves out no hole, and costs no time.
 14. A point that joins nothing until after a hole has closed never changes that hole's birth or death.
+15. A hole always meets a least life that's copied from its length.
 
 Rules 2 and 3 are about the plain shapes. The number of real islands rises as well as falls.
 

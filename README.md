@@ -54,7 +54,7 @@ With y pointing up, outlines run counterclockwise and holes run clockwise. Both 
 
 When a hole splits, the part that lasts longest keeps its birth, and the others are born then. If parts close at the same radius, look at their rings just before they close: the part with the ring that comes first, in the order above, keeps the birth. So a point that joins nothing until after a hole has closed never changes that hole's birth or death.
 
-Births and deaths are exact. A lifetime's `length()` is a float that's right to 15 digits, and the list is in order of those, so two that agree that far may come in either order.
+Births and deaths are exact. A lifetime's `length()` is a float that's right to 15 digits, and the list is in order of those, so two that agree that far may come in either order. A hole's length is the greatest float that isn't above its exact life, so the hole always meets a least life of `Radius.from_float(life.length())`. Copy it with `from_float` even if it prints as a whole number, since a float beyond 2^53 doesn't print its last digits. An island's length is its death, rounded up.
 
 A `Radius` is the exact square root of a fraction. Make one with `from_int`, `from_float` or `from_square(numerator, denominator)`, which fail with `InvalidRadius` if it's negative or not finite. Compare two with `==` or `compare`. `square()` gives the fraction. `to_float()` and printing round up, so an edge is still there if you type its radius back into `from_float`, or into `from_int` if it's an Int.
 
@@ -174,6 +174,7 @@ Most of these are compared with a slow model of the disks that shares no code wi
 - The outlines and holes are closed walks that run the right way, start at their least points and bound just what's filled in. There are as many holes as are counted.
 - A shape's `strays()`, `outlines()` and `holes()` list those of its islands.
 - All of `lifetimes()`: the births, deaths and lengths are right, in order, and agree with the shapes and the counts. A hole's edge borders it, and its triangle is the last of it to fill.
+- A hole's length is rounded down to the very next float, and the hole meets it as a least life.
 - The right part of a split hole keeps its birth, in `lifetimes()` and in cleaned shapes, and a point that joins nothing until after a hole has closed doesn't change its birth or death (tests/splits.tests).
 - A cleaned shape has the plain one's outlines, and just its real holes, in order, each with its own lifetime. That's compared with a model that finds what lies inside each ring from the coordinates (tests/cleaned.tests).
 - The holes that a least area leaves keep their order and their lifetimes, and a least area of zero leaves out none.

@@ -25,9 +25,12 @@ pub data IslandFeature { name: Point, size: Int, joins: Point? }
 // borders the hole at its birth, and opens no other.
 pub data HoleFeature { opened_by: [Point; 2], closed_by: [Point; 3] }
 
-// Death minus birth, right to 15 digits. It's infinite for the last island.
+// Death minus birth, right to 15 digits. A hole's is rounded down, so that it meets a least life
+// that's copied from it. An island's is rounded up, as its death is, and the last one's is
+// infinite.
 pub fn Lifetime.length(self) -> F64 {
   death = @death else return F64.infinity()
+  if @feature is :island(_) and @birth == Radius.zero() { return death.to_float() }
   difference(death, @birth)
 }
 

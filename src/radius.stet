@@ -87,25 +87,63 @@ pub fn Radius.square(self) -> (Integer, Integer) {
 // its radius has been printed and typed back in.
 pub fn Radius.to_float(self) -> F64 {
   scale = @scale()
-  square = scaled_down(@numerator, @denominator, scale)
 
   // Rounding keeps order, and the root of a float's rounded square is that float. So this is one of
   // the two floats that the radius lies between.
-  length = square.sqrt().ldexp(scale)
+  length = @near(scale).ldexp(scale)
   if exactly(length).compare(self) < 0 { length.nextafter(F64.infinity()) } else { length }
 }
 
-// One radius minus another, right to 15 digits however close they are.
+// One radius minus another, rounded toward zero to the very next float.
 pub fn difference(a: Radius, b: Radius) -> F64 {
-  (x, y) = (a.to_float(), b.to_float())
-  if max(x, y) >= 2.0 * min(x, y) { return x - y }
+  (p, q) = (a.numerator.mul(b.denominator), b.numerator.mul(a.denominator))
+  (sum, gap, bottom) = (p.add(q), p.sub(q), a.denominator.mul(b.denominator))
+  if gap.is_zero() { return 0.0 }
 
-  // Subtracting close floats leaves mostly their rounding. So this is (a² - b²) / (a + b), where
-  // the subtraction is exact.
-  scale = a.scale()
-  top = a.numerator.mul(b.denominator).sub(b.numerator.mul(a.denominator))
-  squares = scaled_down(top, a.denominator.mul(b.denominator), scale)
-  (squares / (x.ldexp(-scale) + y.ldexp(-scale))).ldexp(scale)
+  // Subtracting close floats leaves mostly their rounding. So the guess is (a² - b²) / (a + b),
+  // where the subtraction is exact.
+  scale = if gap.negative { b.scale() } else { a.scale() }
+  guess = scaled_down(gap, bottom, scale).abs() / (a.near(scale) + b.near(scale))
+
+  // The answer is a whole number of 2^unit, even if the guess has just passed a power of two.
+  unit = max((0.99 * guess).frexp().1 + scale - 53, -1074)
+  (up, down) = (max(2 * unit, 0), max(-2 * unit, 0))
+  exact = Difference {
+    sum: sum.shl(down),
+    cross: p.mul(q).shl(2 * down + 2),
+    bottom: bottom.shl(up),
+  }
+
+  units = exact.whole_part(guess.ldexp(scale - unit).to_int_clamped(0, max_units))
+
+  // A float has 53 binary digits.
+  digits = if units < 1 << 53 { units } else { units - units % 2 }
+  F64(gap.sign() * digits).ldexp(unit)
+}
+
+const max_units = 1 << 54
+
+// A difference of two radii, whose square is (sum - √cross) / bottom.
+type Difference { sum: Integer, cross: Integer, bottom: Integer }
+
+// The guess only decides how many steps this takes.
+fn Difference.whole_part(self, guess: Size) -> Size {
+  var whole = guess
+  if @is_at_least(whole) {
+    while whole < max_units and @is_at_least(whole + 1) { whole += 1 }
+  } else {
+    while whole > 0 {
+      whole -= 1
+      if @is_at_least(whole) { break }
+    }
+  }
+
+  whole
+}
+
+fn Difference.is_at_least(self, length: Size) -> Bool {
+  rest = @sum.sub(@bottom.mul(Integer.from_i128(i128(length) * length)))
+  not rest.negative and rest.mul(rest).compare(@cross) >= 0
 }
 
 // Returns -1, 0 or 1, as a + b is less than, equal to or greater than c + d. This is exact.
@@ -130,6 +168,13 @@ fn compare_roots(whole: Integer, x: Integer, y: Integer) -> Int {
 // A square may be beyond a float's range. Dividing the radius by 2^scale brings it near 1.
 fn Radius.scale(self) -> Int {
   (@numerator.magnitude.bit_length() - @denominator.magnitude.bit_length()) / 2
+}
+
+// About the radius / 2^scale.
+fn Radius.near(self, scale: Int) -> F64 {
+  require -(1 << 54) <= scale <= 1 << 54
+
+  scaled_down(@numerator, @denominator, scale).sqrt()
 }
 
 // The nearest float to top / bottom / 4^scale.

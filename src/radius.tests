@@ -68,6 +68,41 @@ test "two floats' radii differ by what the floats do, even at the ends of their 
   expect difference(b, a) == -difference(a, b)
 }
 
+// `compare_sums` shares no code with `difference`.
+fn expect_rounded_down(a: Radius, b: Radius) {
+  (larger, smaller) = if a.compare(b) >= 0 { (a, b) } else { (b, a) }
+  length = difference(larger, smaller)
+  expect compare_sums(larger, Radius.zero(), smaller, Radius.from_float(length)) >= 0
+  if length < F64.max_value() {
+    next = Radius.from_float(length.nextafter(F64.infinity()))
+    expect compare_sums(larger, Radius.zero(), smaller, next) < 0
+  }
+}
+
+test "a difference rounds down to the very next float" (a: Size, b: Size, denominator: Size) {
+  radius = Radius.from_square(a, denominator + 1)
+  expect_rounded_down(radius, Radius.from_square(b))
+  expect_rounded_down(radius, Radius.from_square(a + 1, denominator + 1))
+}
+
+test "so it does between any floats" (x: F64, y: F64) {
+  if x.is_finite() and y.is_finite() {
+    expect_rounded_down(Radius.from_float(x.abs()), Radius.from_float(y.abs()))
+  }
+}
+
+test "so it does on each side of a power of two, even at the ends of the floats' range" {
+  // The radii are in thirds, so no float holds either, and they differ by 2^55 + offset.
+  (power, start) = (each(-1140, -1127, -1100, -1077, -55, 900), each(1, 1 << 40, 1 << 61))
+  for offset in -20..=20 {
+    ends = [start + 3 * ((1 << 55) + offset), start].map(thirds => {
+      root_of(Integer.from_int(thirds).pow(2), Integer.from_int(9)).times_power_of_two(power)
+    })
+
+    expect_rounded_down(ends[0], ends[1])
+  }
+}
+
 test "sums of multiples of one root compare as the multiples do" {
   (top, bottom) = each((1, 1), (2, 1), (3, 7))
   for i in 0..5.pow(4) {
