@@ -1,7 +1,7 @@
 // Outlines, holes and stray points.
 
-import alphashapes { AlphaShapes, Island, Point, Radius, Ring }
-import ./clouds { Layout, at, cloud, grid }
+import alphashapes { AlphaShapes, Cleaner, Island, Point, Radius, Ring }
+import ./clouds { Layout, at, cloud, grid, points_at }
 import ./model { squared }
 
 expect AlphaShapes([]).shape_at(Radius.from_int(1)).islands == []
@@ -27,6 +27,22 @@ test "an outline can pass its least point twice" {
   (tip, upper, lower) = (at(0, 0), at(3, 4), at(3, -4))
   shape = AlphaShapes([tip, upper, lower]).shape_at(Radius.from_int(3))
   expect steps(shape.outlines()) == steps([[tip, lower, tip, upper]]) and shape.holes() == []
+}
+
+test "such an outline starts at the pass that comes first, whatever lies far off" {
+  points = points_at([(0, 1), (2, 0), (2, 3)]) + each(List(), [at(-100, 0)], [at(100, 0)])
+  (shapes, radius) = (AlphaShapes(points), Radius.from_square(2))
+  outline = points_at([(0, 1), (2, 0), (0, 1), (2, 3)])
+  expect shapes.shape_at(radius).outlines() == [outline]
+  expect Cleaner(shapes, 2).shape_at(radius).islands.map(island => island.outline) == [outline]
+}
+
+test "so does a hole that passes its least point twice" {
+  shore = points_at([(0, 0), (3, 9), (12, 13), (21, 9), (24, 0), (21, -9), (12, -13), (3, -9)])
+  shapes = AlphaShapes(shore + [at(9, 0)] + each(List(), [at(-100, 0)], [at(100, 0)]))
+  (ring, five) = (shore + [at(0, 0), at(9, 0)], Radius.from_int(5))
+  expect shapes.shape_at(five).holes() == [ring]
+  expect Cleaner(shapes, 2).shape_at(five).islands[0].holes.map(hole => hole.ring) == [ring]
 }
 
 test "an island in a hole is an island of its own" {
