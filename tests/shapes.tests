@@ -98,6 +98,30 @@ test "the rings bound exactly what's filled in" (layout: Layout, seed: Int) {
   }
 }
 
+test "no other start makes a ring come earlier, plain or cleaned" (layout: Layout, seed: Int) {
+  shapes = AlphaShapes(cloud(layout, seed.floor_mod(30), seed))
+  cleaner = Cleaner(shapes, 1)
+  for radius in shapes.radii() {
+    (plain, real) = (shapes.shape_at(radius), cleaner.shape_at(radius).islands)
+    cleaned = real.flat_map(island => island.holes.map(hole => hole.ring) + [island.outline])
+    for ring in plain.outlines() + plain.holes() + cleaned {
+      for start in 1..ring.size { expect ring < ring[start..] + ring[..start] }
+    }
+  }
+}
+
+test "an island has the rings that it would have if nothing else were surveyed" (
+  layout: Layout,
+  seed: Int,
+) {
+  shapes = AlphaShapes(cloud(layout, seed.floor_mod(30), seed))
+  for radius in shapes.radii() {
+    for island in shapes.shape_at(radius).islands {
+      expect AlphaShapes(island.points).shape_at(radius).islands == [island]
+    }
+  }
+}
+
 // Each point of some rings with the one after it, in order.
 fn steps(rings: [Ring]) -> List<(Point, Point)> {
   rings
