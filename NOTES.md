@@ -19,6 +19,7 @@
 13. A least area of zero leaves out no hole, and costs no time.
 14. A point that joins nothing until after a hole has closed never changes that hole's birth or death.
 15. A hole always meets a least life that's copied from its length.
+16. An island with the same edges and triangles has the same plain rings, point for point, whatever else is surveyed.
 
 Rules 2 and 3 are about the plain shapes. The number of real islands rises as well as falls.
 

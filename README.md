@@ -50,7 +50,7 @@ Coordinates can be any Ints. The points may repeat, or lie on one line or circle
 | `edges_at(radius)`, `triangles_at(radius)` | Those that are filled in at a radius, including any with that very radius. |
 | `points()`, `radii()` | The distinct points, and zero followed by each radius at which the shape changes. |
 
-With y pointing up, outlines run counterclockwise and holes run clockwise. Both go out and back along an edge that sticks out, so they aren't always simple polygons. Each starts at its least point, by x and then y. The islands are in order of their least points, and each lists its points in order. An island's holes are in order of their first points, and then of the points that follow.
+With y pointing up, outlines run counterclockwise and holes run clockwise. Both go out and back along an edge that sticks out, so they aren't always simple polygons. Each starts at its least point, by x and then y. One that passes that point more than once starts at the pass that makes its list of points come first in order, so an island's rings don't depend on what else is surveyed. The islands are in order of their least points, and each lists its points in order. An island's holes are in order of their first points, and then of the points that follow.
 
 When a hole splits, the part that lasts longest keeps its birth, and the others are born then. If parts close at the same radius, look at their rings just before they close: the part with the ring that comes first, in the order above, keeps the birth. So a point that joins nothing until after a hole has closed never changes that hole's birth or death.
 
@@ -172,6 +172,7 @@ Most of these are compared with a slow model of the disks that shares no code wi
 - The triangulation is Delaunay, and all of it is listed, once. An edge waits for a triangle just when the disks do.
 - The islands and holes are as many as the disks really have.
 - The outlines and holes are closed walks that run the right way, start at their least points and bound just what's filled in. There are as many holes as are counted.
+- No other start makes a ring come earlier in order, and an island has the same rings when it's surveyed alone.
 - A shape's `strays()`, `outlines()` and `holes()` list those of its islands.
 - All of `lifetimes()`: the births, deaths and lengths are right, in order, and agree with the shapes and the counts. A hole's edge borders it, and its triangle is the last of it to fill.
 - A hole's length is rounded down to the very next float, and the hole meets it as a least life.

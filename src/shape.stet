@@ -19,7 +19,8 @@ pub data Island { points: List<Point>, outline: Ring, holes: List<Ring> }
 
 // A closed walk along edges. It starts at its least point, which isn't repeated at the end. It goes
 // out and back along an edge that has the same open space on both sides, so it can pass a point
-// more than once, and may enclose no area.
+// more than once, and may enclose no area. If that's its least point, it starts at the pass that
+// makes the list come first in order.
 pub type Ring = List<Point>
 
 // A stray point is an island with no edge. Its outline is just that point.
@@ -240,12 +241,20 @@ fn sharpest_right(mesh: Mesh, has_edge: [Bool], arriving: HalfEdge) -> HalfEdge 
   never
 }
 
-// Vertices are numbered in the order of their points.
+// Vertices are numbered in the order of their points. A shore never takes the same step twice, so
+// the next vertex decides among the passes of the least.
 fn from_least(shore: [Vertex]) -> List<Vertex> {
   proved require shore.size > 0
   claim result.size == shore.size and every vertex in result { shore.has(vertex) }
 
-  start = shore.find_min_by(vertex => vertex) else never
+  var start = 0
+  for at, vertex in shore {
+    if vertex > shore[start] { continue }
+    if vertex < shore[start] or shore[(at + 1) % shore.size] < shore[(start + 1) % shore.size] {
+      start = at
+    }
+  }
+
   shore[start..] + shore[..start]
 }
 
