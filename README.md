@@ -58,6 +58,8 @@ Births and deaths are exact. A lifetime's `length()` is a float that's right to 
 
 A `Radius` is the exact square root of a fraction. Make one with `from_int`, `from_float` or `from_square(numerator, denominator)`, which fail with `InvalidRadius` if it's negative or not finite. Compare two with `==` or `compare`. `square()` gives the fraction. `to_float()` and printing round up, so an edge is still there if you type its radius back into `from_float`, or into `from_int` if it's an Int.
 
+Rounding up can also pass the next change, where two radii are so close that no float lies between them. For (0, 0), (1000000000, 1) and (2000000000, 3), the range for two islands prints as from 500000000.00000006 until the same, and typing that back in gives one island. A range's own `from` is exact and always in the range, so it's safe to pass that instead of a printed copy.
+
 ## Tell what's real from the noise
 
 Each false sighting is an island, and most holes are brief. A `Cleaner` sets those apart by three thresholds: a least size, in distinct points, a least life, which is a `Radius`, and a least area, in whole square units.

@@ -111,6 +111,16 @@ test "a range that's longer by less than a float can show is the steadiest" {
   expect ranges.size == 2 and Cleaner(shapes, 2).steadiest_range_for(2) == ranges[Int(nudge > 0)]
 }
 
+test "a range that holds no float still holds its own start" {
+  shapes = AlphaShapes([at(0, 0), at(1_000_000_000, 1), at(2_000_000_000, 3)])
+  narrow = shapes.radii_for_exactly(2) else panic("the two edges differ in length")
+  expect Cleaner(shapes, 1).ranges_for(2) == [narrow]
+  expect "{narrow.from}" == "500000000.00000006"
+  expect narrow.until?.to_float() == narrow.from.to_float()
+  expect shapes.counts_at(Radius.from_float(narrow.from.to_float())).islands == 1
+  expect shapes.counts_at(narrow.from).islands == 2
+}
+
 test "an endless range is the steadiest" {
   shapes = AlphaShapes(on_a_line([0, 2, 1000, 1900, 2802]))
   expect Cleaner(shapes, 2).ranges_for(1) == [range(1, 450), range(499, none)]
