@@ -1,7 +1,7 @@
 # Notes
 
 ## Open questions about the spec
-- Should a hole below the least area be left out even if a real island lies inside it? The ticket that added the least area makes no exception, but it doesn't name rule 10, which that would break. So such a hole stays, and a map can show a hole that's smaller than its least area. For example, take the 12 points spaced 10 apart around the square from (0, 0) to (30, 30), with (14, 15) and (16, 15), at radius 5 and least size 2. The hole's area is 900, and it stays with least area 901.
+None.
 
 ## Rules that must always hold
 1. A larger radius never removes an edge or a triangle.
@@ -32,7 +32,7 @@ Rules 2 and 3 are about the plain shapes. The number of real islands rises as we
 - An island inside a hole is an island of its own, and the hole's ring doesn't go around it.
 - An island is real if it has at least the least size, in distinct points. The points of all others are noise. A least size below 1 is an error.
 - A hole of a real island is real if its death minus its birth, as `lifetimes()` gives them, is at least the least life, and its area is at least the least area, both exactly. It's also real, however brief or small, if another real island lies anywhere inside its ring, even within a ring of noise.
-- A hole's area is all that its ring encloses at the radius that's asked for, and may end in a half. Other islands inside the ring take nothing off, and nor does an edge that sticks into it. A part of its own island that the ring goes around isn't enclosed, even if it only hangs by an edge or a point.
+- A hole's area may end in a half. Other islands inside its ring take nothing off it, real or not. A part of its own island that hangs by just a point is left out of it, as one that hangs by an edge is.
 - The least area is a whole number, and zero if it's left out. A negative one is an error of its own. If the least size is bad too, that's the one reported.
 - Noise still takes part in the births and deaths. So a false sighting in a lagoon shortens the lagoon's life.
 - A number's ranges are in increasing order, include their starts and not their ends, and are never empty or touching. Zero has ranges like any other number, and a negative number has none.

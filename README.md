@@ -66,9 +66,9 @@ Each false sighting is an island, and most holes are brief. A `Cleaner` sets tho
 
 - An island is real if it has at least the least size. The points of all other islands are noise.
 - A hole of a real island is real if its death minus its birth is at least the least life, and its area is at least the least area. Both are decided exactly.
-- It's also real, however brief or small, if another real island lies anywhere inside its ring, so that a map never paints one island over another.
+- It's also real, however brief or small, if another real island lies anywhere inside its ring, so that a map never paints one island over another. So a hole below the least area stays if a real island lies inside it.
 
-A hole's area is all that its ring encloses at the radius that you ask for, so it shrinks as the radius grows. Noise inside the ring can shorten the hole's life, but takes nothing off its area, and nor does an edge that sticks into it.
+A hole's area is all that its ring encloses at the radius that you ask for, so it shrinks as the radius grows. Noise inside the ring can shorten the hole's life, but takes nothing off its area, and nor does an edge that sticks into it. But a part of the hole's own island that its ring goes around isn't counted in its area, even if it only hangs by an edge. So one more sighting that ties some noise to the shore can take that noise's area off the hole's.
 
 ```stet
 import shapes/alphashapes { AlphaShapes, Cleaner, Point, Radius }

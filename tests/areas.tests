@@ -104,6 +104,12 @@ test "land that hangs into a hole by an edge isn't part of its area" {
   expect_area(points, radius: 5, area: 900 - 5)
 }
 
+test "nor is noise, once one more sighting ties it to the shore" {
+  points = frame(0, 30, 10) + [at(13, 13), at(19, 13), at(16, 18)]
+  expect_area(points, radius: 5, area: 900, least_size: 4)
+  expect_area(points + [at(10, 7)], radius: 5, area: 885, least_size: 4)
+}
+
 test "an area near the largest Int is exact" {
   expect_area(frame(0, 3_000_000_000, 3_000_000_000), radius: 1_500_000_000, area: 9 * 10.pow(18))
 }
@@ -120,6 +126,12 @@ test "a small hole stays if a real island lies in it" {
   kept = cleaned_at(points, five, least_size: 2, least_area: each(901, Int.max_value()))
   expect kept == cleaned_at(points, five, least_size: 2) and holes_of(kept).size == 1
   expect_area(points, radius: 5, area: 900, least_size: 3)
+}
+
+test "so it does if that island is a stray" {
+  (points, five) = (frame(0, 30, 10) + [at(15, 15)], Radius.from_int(5))
+  expect holes_of(cleaned_at(points, five, least_size: 1, least_area: 901)).size == 1
+  expect holes_of(cleaned_at(points, five, least_size: 2, least_area: 901)) == []
 }
 
 test "so it does if a ring of noise lies between them" {
