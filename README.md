@@ -178,7 +178,7 @@ Most of these are compared with a slow model of the disks that shares no code wi
 - A shape's `strays()`, `outlines()` and `holes()` list those of its islands.
 - All of `lifetimes()`: the births, deaths and lengths are right, in order, and agree with the shapes and the counts. A hole's edge borders it, and its triangle is the last of it to fill.
 - A hole's length is rounded down to the very next float, and the hole meets it as a least life.
-- The right part of a split hole keeps its birth, in `lifetimes()` and in cleaned shapes, and a point that joins nothing until after a hole has closed doesn't change its birth or death (tests/splits.tests).
+- A split hole's birth goes to the part that's described above, in `lifetimes()` and in cleaned shapes. A point that joins nothing until after a hole has closed doesn't change its birth or death (tests/splits.tests).
 - A cleaned shape has the plain one's outlines, and just its real holes, in order, each with its own lifetime. That's compared with a model that finds what lies inside each ring from the coordinates (tests/cleaned.tests).
 - The holes that a least area leaves keep their order and their lifetimes, and a least area of zero leaves out none.
 - A hole's life is compared exactly with the least life, and the steadiest range is the first of the longest. The model writes out the roots to 2,000 binary places.
