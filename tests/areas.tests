@@ -104,6 +104,13 @@ test "land that hangs into a hole by an edge isn't part of its area" {
   expect_area(points, radius: 5, area: 900 - 5)
 }
 
+test "land that hangs into a hole by just a point isn't part of its area" {
+  points = frame(0, 40, 10) + [at(18, 7), at(22, 7)]
+  expect holes_of(cleaned_at(points, Radius.from_int(5)))[0].ring.last_items(6)
+    == [at(30, 0), at(20, 0), at(22, 7), at(18, 7), at(20, 0), at(10, 0)]
+  expect_area(points, radius: 5, area: 1586)
+}
+
 test "nor is noise, once one more sighting ties it to the shore" {
   points = frame(0, 30, 10) + [at(13, 13), at(19, 13), at(16, 18)]
   expect_area(points, radius: 5, area: 900, least_size: 4)

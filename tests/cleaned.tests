@@ -64,6 +64,18 @@ test "when a hole splits, each part is judged by its own life" {
   expect Cleaner(shapes, 1, Radius.from_int(1)).shape_at(five).islands[0].holes == [all[1]]
 }
 
+test "noise in a hole shortens its life, and so can get it dropped" {
+  (five, ten) = (Radius.from_int(5), Radius.from_int(10))
+  clear = AlphaShapes(frame(0, 30, 10))
+  [lasting] = Cleaner(clear, 2, ten).shape_at(five).islands[0].holes else panic("it stays")
+  expect lasting.lifetime.birth == five and lasting.lifetime.death == Radius.from_square(250)
+
+  noisy = AlphaShapes(frame(0, 30, 10) + [at(15, 15)])
+  expect Cleaner(noisy, 2, ten).shape_at(five).islands[0].holes == []
+  [brief] = Cleaner(noisy, 2).shape_at(five).islands[0].holes else panic("it stays")
+  expect brief.lifetime.birth == five and brief.lifetime.death == Radius.from_square(625, 8)
+}
+
 // The numbers of points and holes of each real island, and the noise, where no hole lasts.
 fn with_brief_holes(points: [Point], least_size: Int) -> (List<(Int, Int)>, List<Point>) {
   shapes = AlphaShapes(points)

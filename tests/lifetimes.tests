@@ -1,11 +1,11 @@
 // The list of births and deaths.
 
 import alphashapes {
-  AlphaShapes, Cleaner, HoleFeature, IslandFeature, Lifetime, Point, Radius, Triangle,
+  AlphaShapes, Cleaner, Counts, HoleFeature, IslandFeature, Lifetime, Point, Radius, Triangle,
 }
 import big { Integer }
 import graph
-import ./clouds { Layout, at, cloud, grid }
+import ./clouds { Layout, at, cloud, grid, on_a_line }
 import ./model { Fraction, squared }
 
 fn island(name: Point, size: Int, joins: Point?, death: Radius?) -> Lifetime {
@@ -36,6 +36,13 @@ test "an acute triangle has three islands, and then a brief hole" {
 test "a length is death minus birth, and the last island's is infinite" {
   expect AlphaShapes([at(0, 0), at(6, 0), at(3, 4)]).lifetimes().map(life => life.length())
     == [F64.infinity(), 2.5, 2.5, 0.125]
+}
+
+test "an island that's made by hand with a later birth has its length rounded toward zero" {
+  made = island(at(0, 0), 1, none, Radius.from_square(3))
+  expect made.length() == 1.7320508075688774
+  expect Lifetime { ..made, birth: Radius.from_int(1) }.length() == 0.7320508075688772
+  expect Lifetime { ..made, birth: Radius.from_int(5), death: Radius.from_int(3) }.length() == -2.0
 }
 
 // A triangle that's barely acute has a hole from m to m + 1 / (2m + 2).
@@ -88,6 +95,15 @@ test "a stray point joins a larger island, and not the other way around" {
     == [island(at(0, 0), 5, none, none), island(stray, 1, at(0, 0), Radius.from_int(5))]
 }
 
+test "islands that meet at one radius all join the largest, even with no edge to it" {
+  (largest, four) = (at(18, 0), Radius.from_int(4))
+  lifetimes = AlphaShapes(on_a_line([0, 2, 10, 18, 20, 22])).lifetimes()
+  expect lifetimes[0] == island(largest, 6, none, none)
+  expect lifetimes.count(life => life.death == four) == 2
+  expect lifetimes.has(island(at(0, 0), 2, largest, four))
+  expect lifetimes.has(island(at(10, 0), 1, largest, four))
+}
+
 test "when a hole splits, the part that lasts longer keeps its birth" {
   large_room = [at(0, 3), at(-3, 7), at(-8, 7), at(-12, 4), at(-15, 0)]
   small_room = [at(4, 4), at(7, 0)]
@@ -95,6 +111,17 @@ test "when a hole splits, the part that lasts longer keeps its birth" {
   found = holes(AlphaShapes(walls))
   expect found[0].0 == Radius.from_float(2.5) and found[0].1.to_float() > 6.0
   expect found[1].0 == Radius.from_int(3) and found[1].1.to_float() < 5.0
+}
+
+test "twelve points on a circle have one hole, which all their triangles close together" {
+  shapes = AlphaShapes(grid(-5, 5).filter(point => point.x * point.x + point.y * point.y == 25))
+  (birth, five) = (Radius.from_square(5, 2), Radius.from_int(5))
+  expect shapes.radii() == [Radius.zero(), Radius.from_square(1, 2), birth, five]
+  expect shapes.counts_at(Radius.from_float(4.9))
+    == Counts { vertices: 12, edges: 12, triangles: 0, islands: 1, holes: 1 }
+  expect shapes.counts_at(five)
+    == Counts { vertices: 12, edges: 21, triangles: 10, islands: 1, holes: 0 }
+  expect holes(shapes) == [(birth, five)]
 }
 
 test "each square of a grid is opened by one of its own sides" {

@@ -29,6 +29,16 @@ test "no points, or copies of one, have no edges" {
   expect shapes.edges() == [] and shapes.triangles() == [] and shapes.radii() == [Radius.zero()]
 }
 
+test "the farthest two points have an exact radius, which is reached from its float" {
+  (least, most) = (Int.min_value(), Int.max_value())
+  shapes = AlphaShapes([at(least, least), at(most, most)])
+  radius = shapes.edges()[0].radius
+  expect "{radius.square()}" == "(340282366920938463426481119284349108225, 2)"
+  expect "{radius}" == "13043817825332783000"
+  expect shapes.counts_at(Radius.from_int(most)).islands == 2
+  expect shapes.counts_at(Radius.from_float(radius.to_float())).islands == 1
+}
+
 test "each radius is where the disks first meet" (layout: Layout, seed: Int) {
   points = cloud(layout, seed.floor_mod(20), seed)
   shapes = AlphaShapes(points)

@@ -1,6 +1,6 @@
 // Counting the real islands, and picking radii by their number.
 
-import alphashapes { AlphaShapes, Cleaner, InvalidLeastSize, Radius, RadiusRange }
+import alphashapes { AlphaShapes, CleanedShape, Cleaner, InvalidLeastSize, Radius, RadiusRange }
 import random
 import ./clouds { Layout, at, cloud, grid, on_a_line, telling_radii }
 import ./model { squared }
@@ -63,6 +63,15 @@ test "with no points, there are no real islands at any radius" {
   shapes = AlphaShapes([])
   expect Cleaner(shapes, 2).ranges_for(0) == [range(0, none)]
   expect Cleaner(shapes, 2).ranges_for(1) == []
+}
+
+test "with too few points for a real island, all are noise at any radius" {
+  shapes = AlphaShapes(on_a_line([0, 2, 10]))
+  cleaner = Cleaner(shapes, 4)
+  expect cleaner.ranges_for(0) == [range(0, none)] and cleaner.ranges_for(1) == []
+  expect cleaner.steadiest_range_for(0) == range(0, none)
+  expect cleaner.shape_at(Radius.from_int(1000))
+    == CleanedShape { islands: [], noise: on_a_line([0, 2, 10]) }
 }
 
 test "a number's ranges hold just the radii with that count, and are apart" (
