@@ -5,6 +5,7 @@ import alphashapes {
   RealIsland,
 }
 import random
+import ./answers { hole_entries, holes_of }
 import ./clouds { Layout, at, atolls, cloud, frame, grid }
 import ./model
 
@@ -19,10 +20,6 @@ fn cleaned_at(
   Cleaner(shapes, least_size, Radius.from_int(least_life), least_area).shape_at(radius)
 }
 
-fn holes_of(cleaned: CleanedShape) -> List<RealHole> {
-  cleaned.islands.flat_map(island => island.holes)
-}
-
 test "a negative least area is refused, but a bad least size is reported first" {
   shapes = AlphaShapes(each(List(), grid(0, 1)))
   least_area = each(-1, Int.min_value())
@@ -33,8 +30,7 @@ test "a negative least area is refused, but a bad least size is reported first" 
 test "a hole of just the least area stays, and a smaller one leaves its island as it was" {
   (a, b, c, d, far) = (at(0, 0), at(6, 0), at(6, 8), at(0, 8), at(26, 0))
   (points, radius) = ([a, b, c, d, far], Radius.from_float(4.5))
-  lifetime =
-    AlphaShapes(points).lifetimes().first_where(life => life.feature is :hole(_)) else never
+  lifetime = hole_entries(AlphaShapes(points))[0]
   expect lifetime.birth == Radius.from_int(4) and lifetime.death == Radius.from_int(5)
 
   filled = RealIsland { points: [a, d, b, c], outline: [a, b, c, d], holes: [] }
@@ -158,8 +154,7 @@ test "so it does among atolls, and it paints over no real island" (seed: Int) {
 
 fn expect_only_fewer_holes(shapes: AlphaShapes, seed: Int) {
   var rng = random.new(seed)
-  holes = shapes.lifetimes().filter(life => life.feature is :hole(_))
-  radius = rng.choice(holes)?.birth else Radius.zero()
+  radius = rng.choice(hole_entries(shapes))?.birth else Radius.zero()
   (least_size, least_life) = (1 + rng.below(4), Radius.from_int(rng.below(2)))
   unlimited = Cleaner(shapes, least_size, least_life)
   var before = unlimited.shape_at(radius)

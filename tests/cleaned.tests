@@ -5,6 +5,9 @@ import alphashapes {
 }
 import big { Integer }
 import random
+import ./answers {
+  birth_and_death, edge_and_triangle, hole_entries, holes_of, is_alive, ring_around,
+}
 import ./clouds { Layout, at, atolls, cloud, frame, grid, on_a_line }
 import ./model
 
@@ -31,15 +34,14 @@ test "each square of a grid has its own lifetime" {
   holes = Cleaner(shapes, 1).shape_at(Radius.from_float(0.5)).islands[0].holes
   expect holes.size == 9
   for hole in holes {
-    expect hole.lifetime.feature is :hole(found)
-      and found.closed_by.all(corner => hole.ring.has(corner))
+    expect edge_and_triangle(hole.lifetime).closed_by.all(corner => hole.ring.has(corner))
   }
 }
 
 test "a hole is real if it lasts exactly the least life, and not if it falls short by a hair" {
   (a, b, c, d, far) = (at(0, 0), at(6, 0), at(6, 8), at(0, 8), at(26, 0))
   (shapes, radius) = (AlphaShapes([a, b, c, d, far]), Radius.from_float(4.5))
-  lifetime = shapes.lifetimes().first_where(life => life.feature is :hole(_)) else never
+  lifetime = hole_entries(shapes)[0]
   expect lifetime.birth == Radius.from_int(4) and lifetime.death == Radius.from_int(5)
 
   filled = RealIsland { points: [a, d, b, c], outline: [a, b, c, d], holes: [] }
@@ -56,7 +58,7 @@ test "when a hole splits, each part is judged by its own life" {
   brief = [at(0, 8), at(6, 10), at(6, 0)]
   lasting = [at(6, 0), at(6, 10), at(10, 12), at(14, 12), at(18, 8), at(12, 0)]
   (shapes, five) = (AlphaShapes(brief[..] + lasting + [at(0, 0), at(18, 0)]), Radius.from_int(5))
-  all = Cleaner(shapes, 1, Radius.zero()).shape_at(five).islands.flat_map(island => island.holes)
+  all = holes_of(Cleaner(shapes, 1, Radius.zero()).shape_at(five))
   expect all.map(hole => hole.ring) == shapes.shape_at(five).holes()
   expect all.map(hole => (hole.ring, hole.lifetime.birth))
     == [(brief, five), (lasting, Radius.from_int(4))]
@@ -116,16 +118,16 @@ test "so it is where islands lie inside each other" (seed: Int) {
 
 fn expect_as_modeled(shapes: AlphaShapes, seed: Int) {
   var rng = random.new(seed)
-  (lifetimes, radii) = (shapes.lifetimes(), shapes.radii())
+  (holes, radii) = (hole_entries(shapes), shapes.radii())
   for _ in 0..8 {
     // Holes are commonest just as one is born, and a size is most telling when an island has it.
-    radius = rng.choice(radii + lifetimes.filter_map(hole_birth)) else never
+    radius = rng.choice(radii + holes.map(hole => hole.birth)) else never
     plain = shapes.shape_at(radius)
     least_size = (rng.choice(plain.islands)?.points.size else 1) + rng.below(2)
-    alive = lifetimes.filter(life => is_alive(life, radius))
+    alive = holes.filter(life => is_alive(life, radius))
 
     // The least life is zero, beyond every hole's, or within a rounding of one hole's.
-    lengths = alive.filter(life => life.feature is :hole(_)).map(life => life.length())
+    lengths = alive.map(life => life.length())
     least_life = Radius.from_float(rng.choice(lengths.first_items(3) + [0.0, 1e300]) else never)
 
     // The least area is zero, the largest that one hole meets, one more, or the largest of all.
@@ -143,18 +145,10 @@ fn expect_as_modeled(shapes: AlphaShapes, seed: Int) {
 
 fn doubled_area(hole: Ring) -> Integer { model.doubled_area(hole).abs() }
 
-fn hole_birth(life: Lifetime) -> Radius? {
-  if life.feature is :hole(_) { life.birth } else { none }
-}
-
-fn is_alive(life: Lifetime, radius: Radius) -> Bool {
-  life.birth.compare(radius) <= 0 and not (life.death is some(death) and death.compare(radius) <= 0)
-}
-
 // The rules, word for word. It finds what's inside a ring from the coordinates alone.
 fn modeled(
   plain: Shape,
-  alive: [Lifetime],
+  open_holes: [Lifetime],
   least_size: Int,
   least_life: Radius,
   least_area: Int,
@@ -162,11 +156,11 @@ fn modeled(
   real = plain.islands.filter(island => island.points.size >= least_size)
   small = plain.islands.filter(island => island.points.size < least_size)
   var entries = Map<Ring, Lifetime>(), islands = List<RealIsland>()
-  for life in alive {
+  for life in open_holes {
     // A hole's entry is the one whose triangle it's the innermost ring around.
-    :hole(hole) = life.feature else continue
-    around = plain.holes().filter(ring => model.surrounds(ring, hole.closed_by))
-    ring = around.max_by(each => each[0]) else panic("an unfilled triangle is in a hole")
+    hole = edge_and_triangle(life)
+    ring =
+      ring_around(plain.holes(), hole.closed_by) else panic("an unfilled triangle is in a hole")
     expect not entries.has(ring)
     entries[ring] = life
   }
@@ -175,8 +169,7 @@ fn modeled(
     var holes = List<RealHole>()
     for ring in island.holes {
       lifetime = entries[ring]
-      life = (lifetime.birth, lifetime.death else panic("every hole closes"))
-      lasts = model.compare_lengths(life, (Radius.zero(), least_life)) >= 0
+      lasts = model.compare_lengths(birth_and_death(lifetime), (Radius.zero(), least_life)) >= 0
       is_large = doubled_area(ring).compare(Integer.from_int(least_area).mul_int(2)) >= 0
       if (lasts and is_large)
           or real.any(other => other != island and model.surrounds(ring, other.points[..1])) {

@@ -5,16 +5,12 @@ import alphashapes {
 }
 import big { Integer }
 import graph
+import ./answers { birth_and_death, edge_and_triangle, hole_entries, holes_of, is_alive }
 import ./clouds { Layout, at, cloud, grid, on_a_line }
 import ./model { Fraction, squared }
 
 fn island(name: Point, size: Int, joins: Point?, death: Radius?) -> Lifetime {
   Lifetime { feature: :island(IslandFeature { name, size, joins }), birth: Radius.zero(), death }
-}
-
-fn holes(shapes: AlphaShapes) -> List<(Radius, Radius)> {
-  shapes.lifetimes()
-    .filter_map(life => if life.feature is :hole(_) { (life.birth, try life.death) } else { none })
 }
 
 expect AlphaShapes([]).lifetimes() == []
@@ -62,15 +58,10 @@ fn rectangle(width: Int, height: Int) -> AlphaShapes {
   AlphaShapes([at(0, 0), at(width, 0), at(width, height), at(0, height)])
 }
 
-fn hole_entries(shapes: AlphaShapes) -> List<Lifetime> {
-  shapes.lifetimes().filter(life => life.feature is :hole(_))
-}
-
 // Whether a hole is on the map at its birth, with its own length as the least life.
 fn meets_its_length(hole: Lifetime, shapes: AlphaShapes) -> Bool {
-  Cleaner(shapes, 1, Radius.from_float(hole.length()))
-    .shape_at(hole.birth).islands
-    .any(island => island.holes.any(real => real.lifetime == hole))
+  cleaner = Cleaner(shapes, 1, Radius.from_float(hole.length()))
+  holes_of(cleaner.shape_at(hole.birth)).any(real => real.lifetime == hole)
 }
 
 test "a rectangle's hole meets a least life that's copied from its length" {
@@ -86,7 +77,7 @@ test "a hole's length is rounded down, unless it's exact" {
 }
 
 test "a right or obtuse triangle never has a hole" {
-  expect holes(AlphaShapes([at(0, 0), at(6, 0), at(3, each(1..=3))])) == []
+  expect hole_entries(AlphaShapes([at(0, 0), at(6, 0), at(3, each(1..=3))])) == []
 }
 
 test "a stray point joins a larger island, and not the other way around" {
@@ -108,7 +99,7 @@ test "when a hole splits, the part that lasts longer keeps its birth" {
   large_room = [at(0, 3), at(-3, 7), at(-8, 7), at(-12, 4), at(-15, 0)]
   small_room = [at(4, 4), at(7, 0)]
   walls = (large_room[..] + small_room).flat_map(point => [point, at(point.x, -point.y)])
-  found = holes(AlphaShapes(walls))
+  found = hole_entries(AlphaShapes(walls)).map(birth_and_death)
   expect found[0].0 == Radius.from_float(2.5) and found[0].1.to_float() > 6.0
   expect found[1].0 == Radius.from_int(3) and found[1].1.to_float() < 5.0
 }
@@ -121,12 +112,12 @@ test "twelve points on a circle have one hole, which all their triangles close t
     == Counts { vertices: 12, edges: 12, triangles: 0, islands: 1, holes: 1 }
   expect shapes.counts_at(five)
     == Counts { vertices: 12, edges: 21, triangles: 10, islands: 1, holes: 0 }
-  expect holes(shapes) == [(birth, five)]
+  expect hole_entries(shapes).map(birth_and_death) == [(birth, five)]
 }
 
 test "each square of a grid is opened by one of its own sides" {
-  for life in AlphaShapes(grid(0, 3).filter(point => point.x < 3)).lifetimes() {
-    :hole(hole) = life.feature else continue
+  for life in hole_entries(AlphaShapes(grid(0, 3).filter(point => point.x < 3))) {
+    hole = edge_and_triangle(life)
     (x, y) = (hole.closed_by[0].x, hole.closed_by.map(corner => corner.y).min() else never)
     square = [at(x, y), at(x + 1, y), at(x, y + 1), at(x + 1, y + 1)]
     expect square.has(hole.opened_by[0]) and square.has(hole.opened_by[1])
@@ -142,7 +133,9 @@ test "births and deaths are those of the disks" (layout: Layout, seed: Int) {
   expect islands.size == shapes.points().size
   expect islands.filter_map(life => life.death.map(squared)) == expected.joins.reversed()
 
-  found = holes(shapes).map(((birth, death)) => (squared(birth), squared(death)))
+  found = hole_entries(shapes)
+    .map(birth_and_death)
+    .map(((birth, death)) => (squared(birth), squared(death)))
   for hole in found + expected.holes {
     expect found.count(each => each == hole) == expected.holes.count(each => each == hole)
   }
@@ -163,7 +156,7 @@ test "no hole's length is above its exact life, and each hole meets its own" (
 ) {
   shapes = AlphaShapes(cloud(layout, seed.floor_mod(20), seed))
   for hole in hole_entries(shapes) {
-    life = (hole.birth, hole.death else panic("every hole closes"))
+    life = birth_and_death(hole)
     expect model.compare_lengths((Radius.zero(), Radius.from_float(hole.length())), life) <= 0
     expect meets_its_length(hole, shapes)
   }
@@ -180,8 +173,8 @@ test "an island's length is its death, rounded up as any radius is" (layout: Lay
 test "a hole is born with its edge, and dies with its triangle" (layout: Layout, seed: Int) {
   shapes = AlphaShapes(cloud(layout, seed.floor_mod(20), seed))
   (edges, triangles) = (shapes.edges(), shapes.triangles())
-  for life in shapes.lifetimes() {
-    :hole(hole) = life.feature else continue
+  for life in hole_entries(shapes) {
+    hole = edge_and_triangle(life)
     expect edges.any(edge => edge.ends == hole.opened_by and edge.radius == life.birth)
     expect triangles.any(each => each.corners == hole.closed_by and each.radius == life.death)
   }
@@ -197,8 +190,8 @@ test "a hole has an edge of its own on its rim, and its triangle fills last" (
     for side in sides(triangle.corners) { beside.get_or_insert(side, []).push(triangle) }
   }
 
-  for life in shapes.lifetimes() {
-    :hole(hole) = life.feature else continue
+  for life in hole_entries(shapes) {
+    hole = edge_and_triangle(life)
     expect not openings.has(hole.opened_by)
     openings.add(hole.opened_by)
 
@@ -252,8 +245,7 @@ test "the living features are those of the shape and the counts, at every radius
     (shape, counts) = (shapes.shape_at(radius), shapes.counts_at(radius))
     var islands = List<Point>(), openings = List<[Point; 2]>()
     for life in lifetimes {
-      if life.birth.compare(radius) > 0 { continue }
-      if life.death is some(death) and death.compare(radius) <= 0 { continue }
+      if not is_alive(life, radius) { continue }
       match life.feature {
         :island(found) => islands.push(found.name)
         :hole(found) => openings.push(found.opened_by)

@@ -2,6 +2,7 @@
 
 import alphashapes { AlphaShapes, CleanedShape, Cleaner, InvalidLeastSize, Radius, RadiusRange }
 import random
+import ./answers { holds }
 import ./clouds { Layout, at, cloud, grid, on_a_line, telling_radii }
 import ./model { squared }
 
@@ -98,11 +99,6 @@ test "with a least size of 1, a number has the range of the plain shapes" {
     ranges = Cleaner(shapes, 1).ranges_for(wanted)
     expect ranges.size <= 1 and ranges.first() == shapes.radii_for_exactly(wanted)
   }
-}
-
-fn holds(radii: RadiusRange, radius: Radius) -> Bool {
-  radii.from.compare(radius) <= 0
-    and not (radii.until is some(until) and until.compare(radius) <= 0)
 }
 
 test "of equally long ranges, the earliest is the steadiest" {

@@ -1,6 +1,7 @@
 // Outlines, holes and stray points.
 
 import alphashapes { AlphaShapes, Cleaner, Island, Point, Radius, Ring }
+import ./answers { holes_of }
 import ./clouds { Layout, at, cloud, grid, points_at }
 import ./model { squared }
 
@@ -102,9 +103,9 @@ test "no other start makes a ring come earlier, plain or cleaned" (layout: Layou
   shapes = AlphaShapes(cloud(layout, seed.floor_mod(30), seed))
   cleaner = Cleaner(shapes, 1)
   for radius in shapes.radii() {
-    (plain, real) = (shapes.shape_at(radius), cleaner.shape_at(radius).islands)
-    cleaned = real.flat_map(island => island.holes.map(hole => hole.ring) + [island.outline])
-    for ring in plain.outlines() + plain.holes() + cleaned {
+    (plain, cleaned) = (shapes.shape_at(radius), cleaner.shape_at(radius))
+    real = cleaned.islands.map(island => island.outline) + holes_of(cleaned).map(hole => hole.ring)
+    for ring in plain.outlines() + plain.holes() + real {
       for start in 1..ring.size { expect ring < ring[start..] + ring[..start] }
     }
   }

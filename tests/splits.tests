@@ -2,16 +2,14 @@
 
 import alphashapes { AlphaShapes, Cleaner, Point, Radius, Ring }
 import random
+import ./answers { birth_and_death, edge_and_triangle, hole_entries, holes_of, ring_around }
 import ./clouds { Layout, at, cloud, grid, points_at }
-import ./model
 
 // The ring, birth and death of each real hole at radius 5, with least size 4.
 fn real_holes(points: [Point], least_life: F64) -> List<(Ring, Radius, Radius?)> {
   shapes = AlphaShapes(points)
-  Cleaner(shapes, 4, Radius.from_float(least_life))
-    .shape_at(Radius.from_int(5)).islands
-    .flat_map(island => island.holes)
-    .map(hole => (hole.ring, hole.lifetime.birth, hole.lifetime.death))
+  cleaned = Cleaner(shapes, 4, Radius.from_float(least_life)).shape_at(Radius.from_int(5))
+  holes_of(cleaned).map(hole => (hole.ring, hole.lifetime.birth, hole.lifetime.death))
 }
 
 test "of halves that close together, the left keeps the birth, whatever lies far off" {
@@ -20,8 +18,8 @@ test "of halves that close together, the left keeps the birth, whatever lies far
   (birth, death) = (Radius.from_square(65, 4), Radius.from_square(9425, 256))
   expect real_holes(points, 2.0) == [(points_at([(0, 0), (0, 8), (8, 9), (8, -1)]), birth, death)]
 
-  on_the_right = AlphaShapes(points).lifetimes().filter(life => {
-    life.feature is :hole(hole) and hole.closed_by.all(corner => 8 <= corner.x <= 16)
+  on_the_right = hole_entries(AlphaShapes(points)).filter(life => {
+    edge_and_triangle(life).closed_by.all(corner => 8 <= corner.x <= 16)
   })
 
   expect on_the_right.map(life => life.birth) == [Radius.from_int(5)]
@@ -55,21 +53,16 @@ type Entry { birth: Radius, death: Radius, triangle: [Point; 3], last_ring: Ring
 fn entries(shapes: AlphaShapes) -> List<Entry> {
   var found = List<Entry>()
   radii = shapes.radii()
-  for life in shapes.lifetimes() {
-    :hole(hole) = life.feature else continue
-    death = life.death else panic("every hole closes")
+  for life in hole_entries(shapes) {
+    hole = edge_and_triangle(life)
+    (birth, death) = birth_and_death(life)
     before = radii.last_where(radius => radius.compare(death) < 0) else panic("zero is listed")
     last_ring = ring_around(shapes.shape_at(before).holes(), hole.closed_by)
       else panic("a hole is open until it closes")
-    found.push(Entry { birth: life.birth, death, triangle: hole.closed_by, last_ring })
+    found.push(Entry { birth, death, triangle: hole.closed_by, last_ring })
   }
 
   found.sorted_by(entry => entry.last_ring)
-}
-
-// The innermost one.
-fn ring_around(rings: [Ring], triangle: [Point; 3]) -> Ring? {
-  rings.filter(ring => model.surrounds(ring, triangle)).max_by(ring => ring[0])
 }
 
 // A grid with many gaps, whose holes often close together. A slant gives them other shapes.
@@ -103,7 +96,7 @@ test "so it is where the halves lie on two equal circles" (seed: Int) {
 fn expect_rightful_births(shapes: AlphaShapes) {
   (all, cleaner) = (entries(shapes), Cleaner(shapes, 1))
   for radius in shapes.radii() {
-    holes = cleaner.shape_at(radius).islands.flat_map(island => island.holes)
+    holes = holes_of(cleaner.shape_at(radius))
     rings = holes.map(hole => hole.ring)
     var parts = Map<Ring, List<Entry>>()
     for entry in all.filter(entry => radius.compare(entry.death) < 0) {
@@ -120,7 +113,7 @@ fn expect_rightful_births(shapes: AlphaShapes) {
         else never
       expect inside.filter(part => part.birth.compare(radius) <= 0) == [heir]
       expect hole.lifetime.birth == heir.birth and hole.lifetime.death == heir.death
-      expect hole.lifetime.feature is :hole(named) and named.closed_by == heir.triangle
+      expect edge_and_triangle(hole.lifetime).closed_by == heir.triangle
     }
   }
 }
