@@ -1,12 +1,12 @@
 // Leaving out the holes that are below a least area.
 
 import alphashapes {
-  AlphaShapes, CleanedShape, Cleaner, InvalidLeastArea, InvalidLeastSize, Point, Radius, RealHole,
-  RealIsland,
+  AlphaShapes, CleanedShape, Cleaner, InvalidLeastArea, InvalidLeastSize, Point, Radius, RealIsland,
 }
 import random
 import ./answers { hole_entries, holes_of }
 import ./clouds { Layout, at, atolls, cloud, frame, grid }
+import ./lagoons { six_by_eight, small_room, two_rooms }
 import ./model
 
 fn cleaned_at(
@@ -28,17 +28,12 @@ test "a negative least area is refused, but a bad least size is reported first" 
 }
 
 test "a hole of just the least area stays, and a smaller one leaves its island as it was" {
-  (a, b, c, d, far) = (at(0, 0), at(6, 0), at(6, 8), at(0, 8), at(26, 0))
-  (points, radius) = ([a, b, c, d, far], Radius.from_float(4.5))
-  lifetime = hole_entries(AlphaShapes(points))[0]
-  expect lifetime.birth == Radius.from_int(4) and lifetime.death == Radius.from_int(5)
-
-  filled = RealIsland { points: [a, d, b, c], outline: [a, b, c, d], holes: [] }
-  pierced = RealIsland { ..filled, holes: [RealHole { ring: [a, d, c, b], lifetime }] }
+  rectangle = six_by_eight()
+  (points, radius) = (rectangle.points, rectangle.radius)
   expect cleaned_at(points, radius, least_size: 4, least_life: 1, least_area: 48)
-    == CleanedShape { islands: [pierced], noise: [far] }
+    == rectangle.pierced
   expect cleaned_at(points, radius, least_size: 4, least_life: 1, least_area: 49)
-    == CleanedShape { islands: [filled], noise: [far] }
+    == rectangle.filled
 }
 
 // At radius `radius`, the only hole stays with a least area of `area`, and is gone with one more.
@@ -54,22 +49,10 @@ test "an area of 12.5 meets 12, and not 13" {
   expect_area([at(0, 0), at(5, 0), at(2, 5)], radius: 3, area: 12)
 }
 
-const two_rooms: List<Point> = [
-  at(0, 0),
-  at(6, 0),
-  at(12, 0),
-  at(18, 0),
-  at(18, 8),
-  at(14, 12),
-  at(10, 12),
-  at(6, 10),
-  at(0, 8),
-]
-
 test "a hole has to meet both the least area and the least life" {
   five = Radius.from_int(5)
   [small, large] = holes_of(cleaned_at(two_rooms, five)) else panic("there are two holes")
-  expect small.ring == [at(0, 8), at(6, 10), at(6, 0)]
+  expect small.ring == small_room
   expect holes_of(cleaned_at(two_rooms, five, least_area: 30)) == [small, large]
   expect holes_of(cleaned_at(two_rooms, five, least_area: each(31, 108))) == [large]
   expect holes_of(cleaned_at(two_rooms, five, least_area: 109)) == []

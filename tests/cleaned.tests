@@ -9,6 +9,7 @@ import ./answers {
   birth_and_death, edge_and_triangle, hole_entries, holes_of, is_alive, ring_around,
 }
 import ./clouds { Layout, at, atolls, cloud, frame, grid, on_a_line }
+import ./lagoons { large_room, six_by_eight, small_room, two_rooms }
 import ./model
 
 test "with no points, the cleaned shape is empty" {
@@ -39,29 +40,21 @@ test "each square of a grid has its own lifetime" {
 }
 
 test "a hole is real if it lasts exactly the least life, and not if it falls short by a hair" {
-  (a, b, c, d, far) = (at(0, 0), at(6, 0), at(6, 8), at(0, 8), at(26, 0))
-  (shapes, radius) = (AlphaShapes([a, b, c, d, far]), Radius.from_float(4.5))
-  lifetime = hole_entries(shapes)[0]
-  expect lifetime.birth == Radius.from_int(4) and lifetime.death == Radius.from_int(5)
-
-  filled = RealIsland { points: [a, d, b, c], outline: [a, b, c, d], holes: [] }
-  pierced = RealIsland { ..filled, holes: [RealHole { ring: [a, d, c, b], lifetime }] }
-  expect Cleaner(shapes, 4, Radius.from_int(1)).shape_at(radius)
-    == CleanedShape { islands: [pierced], noise: [far] }
+  rectangle = six_by_eight()
+  (shapes, radius) = (AlphaShapes(rectangle.points), rectangle.radius)
+  expect Cleaner(shapes, 4, Radius.from_int(1)).shape_at(radius) == rectangle.pierced
   expect Cleaner(shapes, 4, Radius.from_square(10.pow(18) + 1, 10.pow(18))).shape_at(radius)
-    == CleanedShape { islands: [filled], noise: [far] }
+    == rectangle.filled
   expect Cleaner(shapes, 5, Radius.zero()).shape_at(radius)
-    == CleanedShape { islands: [], noise: [a, d, b, c, far] }
+    == CleanedShape { islands: [], noise: rectangle.points.sorted() }
 }
 
 test "when a hole splits, each part is judged by its own life" {
-  brief = [at(0, 8), at(6, 10), at(6, 0)]
-  lasting = [at(6, 0), at(6, 10), at(10, 12), at(14, 12), at(18, 8), at(12, 0)]
-  (shapes, five) = (AlphaShapes(brief[..] + lasting + [at(0, 0), at(18, 0)]), Radius.from_int(5))
+  (shapes, five) = (AlphaShapes(two_rooms), Radius.from_int(5))
   all = holes_of(Cleaner(shapes, 1, Radius.zero()).shape_at(five))
   expect all.map(hole => hole.ring) == shapes.shape_at(five).holes()
   expect all.map(hole => (hole.ring, hole.lifetime.birth))
-    == [(brief, five), (lasting, Radius.from_int(4))]
+    == [(small_room, five), (large_room, Radius.from_int(4))]
   expect all[1].lifetime.death == Radius.from_square(37 * 37, 6 * 6)
   expect Cleaner(shapes, 1, Radius.from_int(1)).shape_at(five).islands[0].holes == [all[1]]
 }
