@@ -34,7 +34,7 @@ test "the longest seam is within its limit" {
   expect_delaunay(rails)
 }
 
-test "so is the longest search for a tangent" {
+test "the longest search for a tangent is within its limit" {
   expect_delaunay(List.filled_by(300, i => at(1 + i * i, -i)).flat_map(p => [p, at(-p.x, p.y)]))
 }
 

@@ -9,7 +9,7 @@ test "a mesh isn't finished while a removed edge's number is unused" {
   expect mesh.add_edge(2, 3) == half and mesh.is_finished()
 }
 
-test "nor is one with an edge from a vertex to itself" {
+test "a mesh isn't finished if an edge runs from a vertex to itself" {
   var mesh = Mesh.new(grid(0, 1))
   _ = mesh.add_edge(2, 2)
   expect not mesh.is_finished()

@@ -85,13 +85,13 @@ test "a difference rounds down to the very next float" (a: Size, b: Size, denomi
   expect_rounded_down(radius, Radius.from_square(a + 1, denominator + 1))
 }
 
-test "so it does between any floats" (x: F64, y: F64) {
+test "a difference of any two floats rounds down to the very next float" (x: F64, y: F64) {
   if x.is_finite() and y.is_finite() {
     expect_rounded_down(Radius.from_float(x.abs()), Radius.from_float(y.abs()))
   }
 }
 
-test "so it does on each side of a power of two, even at the ends of the floats' range" {
+test "a difference rounds down on each side of a power of two, even at the floats' extremes" {
   // The radii are in thirds, so no float holds either, and they differ by 2^55 + offset.
   (power, start) = (each(-1140, -1127, -1100, -1077, -55, 900), each(1, 1 << 40, 1 << 61))
   for offset in -20..=20 {

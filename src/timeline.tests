@@ -9,7 +9,7 @@ test "a timeline leads one that is never ahead of it, and catches up" {
   expect timeline([1, 2, 2]).leads(timeline([1, 2, 5]))
 }
 
-test "it doesn't lead one that gets ahead, or never catches up" {
+test "a timeline doesn't lead one that gets ahead, or never catches up" {
   expect not timeline([1, 3, 3]).leads(timeline([1, 2, 5]))
   expect not timeline([1]).leads(timeline([1, 2]))
   expect not timeline([1, 2]).leads(timeline([1]))

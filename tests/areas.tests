@@ -90,7 +90,7 @@ test "land that hangs into a hole by just a point isn't part of its area" {
   expect_area(points, radius: 5, area: 1586)
 }
 
-test "nor is noise, once one more sighting ties it to the shore" {
+test "noise isn't part of a hole's area once one more sighting ties it to the shore" {
   points = frame(0, 30, 10) + [at(13, 13), at(19, 13), at(16, 18)]
   expect_area(points, radius: 5, area: 900, least_size: 4)
   expect_area(points + [at(10, 7)], radius: 5, area: 885, least_size: 4)
@@ -114,13 +114,13 @@ test "a small hole stays if a real island lies in it" {
   expect_area(points, radius: 5, area: 900, least_size: 3)
 }
 
-test "so it does if that island is a stray" {
+test "a small hole stays if a stray in it is a real island" {
   (points, five) = (frame(0, 30, 10) + [at(15, 15)], Radius.from_int(5))
   expect holes_of(cleaned_at(points, five, least_size: 1, least_area: 901)).size == 1
   expect holes_of(cleaned_at(points, five, least_size: 2, least_area: 901)) == []
 }
 
-test "so it does if a ring of noise lies between them" {
+test "a small hole stays if a real island lies within a ring of noise in it" {
   points = frame(0, 30, 10) + frame(-20, 50, 10) + grid(14, 17)
   cleaned = cleaned_at(points, Radius.from_int(5), least_size: 13, least_area: 4901)
   expect cleaned.islands.map(island => island.holes.size) == [1, 0]
@@ -131,7 +131,7 @@ test "raising the least area only takes holes away" (layout: Layout, seed: Int) 
   expect_only_fewer_holes(AlphaShapes(cloud(layout, seed.floor_mod(40), seed)), seed)
 }
 
-test "so it does among atolls, and it paints over no real island" (seed: Int) {
+test "among atolls, a larger least area only takes holes away, and hides no island" (seed: Int) {
   expect_only_fewer_holes(AlphaShapes(atolls(seed)), seed)
 }
 

@@ -84,11 +84,11 @@ test "a brief hole is real if a real island lies in it" {
   expect with_brief_holes(frame(0, 30, 10) + inner, 3) == ([(12, 0)], inner)
 }
 
-test "so it is if that island is a stray" {
+test "a brief hole is real if a stray in it is a real island" {
   expect with_brief_holes(frame(0, 30, 10) + [at(15, 15)], 1) == ([(12, 1), (1, 0)], [])
 }
 
-test "so it is if a ring of noise lies between them" {
+test "a brief hole is real if a real island lies within a ring of noise in it" {
   points = frame(0, 30, 10) + frame(-20, 50, 10) + grid(14, 17)
   expect with_brief_holes(points, 13) == ([(28, 1), (16, 0)], frame(0, 30, 10))
   expect with_brief_holes(points, 17) == ([(28, 0)], (frame(0, 30, 10) + grid(14, 17)).sorted())
@@ -105,7 +105,7 @@ test "a cleaned shape is the plain one, less what isn't real" (layout: Layout, s
   expect_as_modeled(AlphaShapes(cloud(layout, seed.floor_mod(25), seed)), seed)
 }
 
-test "so it is where islands lie inside each other" (seed: Int) {
+test "among atolls, a cleaned shape is the plain one, less what isn't real" (seed: Int) {
   expect_as_modeled(AlphaShapes(atolls(seed)), seed)
 }
 

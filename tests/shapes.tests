@@ -30,7 +30,7 @@ test "an outline can pass its least point twice" {
   expect steps(shape.outlines()) == steps([[tip, lower, tip, upper]]) and shape.holes() == []
 }
 
-test "such an outline starts at the pass that comes first, whatever lies far off" {
+test "an outline that passes its least point twice has one start, whatever lies far off" {
   points = points_at([(0, 1), (2, 0), (2, 3)]) + each(List(), [at(-100, 0)], [at(100, 0)])
   (shapes, radius) = (AlphaShapes(points), Radius.from_square(2))
   outline = points_at([(0, 1), (2, 0), (0, 1), (2, 3)])
@@ -38,7 +38,7 @@ test "such an outline starts at the pass that comes first, whatever lies far off
   expect Cleaner(shapes, 2).shape_at(radius).islands.map(island => island.outline) == [outline]
 }
 
-test "so does a hole that passes its least point twice" {
+test "a hole that passes its least point twice has one start, whatever lies far off" {
   shore = points_at([(0, 0), (3, 9), (12, 13), (21, 9), (24, 0), (21, -9), (12, -13), (3, -9)])
   shapes = AlphaShapes(shore + [at(9, 0)] + each(List(), [at(-100, 0)], [at(100, 0)]))
   (ring, five) = (shore + [at(0, 0), at(9, 0)], Radius.from_int(5))

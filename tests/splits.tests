@@ -25,20 +25,20 @@ test "of halves that close together, the left keeps the birth, whatever lies far
   expect on_the_right.map(life => life.birth) == [Radius.from_int(5)]
 }
 
-test "of halves that start at one point, the one with the lesser next point keeps it" {
+test "of halves that start at one point, the one with the lesser next point keeps the birth" {
   lagoon = points_at([(0, 0), (-1, 8), (0, 16), (8, 0), (9, 8), (8, 16)])
   expect real_holes(lagoon, 2.0).map(hole => hole.0)
     == [points_at([(-1, 8), (0, 16), (8, 16), (9, 8)])]
 }
 
-test "a half that lasts longer keeps it, though its ring comes second" {
+test "a half that lasts longer keeps the birth, though its ring comes second" {
   lagoon = points_at([(0, 0), (8, -1), (17, 0), (0, 8), (8, 9), (17, 8)])
   right = points_at([(8, -1), (8, 9), (17, 8), (17, 0)])
   expect real_holes(lagoon, 1.5) == [(right, Radius.from_square(41, 2), Radius.from_square(41))]
 }
 
 // The lower half has an inner edge from (0, 0) to (6, -12), which would come before either ring.
-test "an edge that only arrives as its half closes doesn't count" {
+test "an edge that only arrives as its half closes doesn't decide which keeps the birth" {
   upper = points_at([(0, 0), (6, 12), (14, 8), (14, 0)])
   shapes = AlphaShapes(upper + points_at([(14, -8), (6, -12), (3, -11)]))
   holes = Cleaner(shapes, 1).shape_at(Radius.from_int(7)).islands[0].holes
@@ -81,12 +81,12 @@ test "an open hole is the part of it that closes last, and then the first by its
   expect_rightful_births(AlphaShapes(cloud(layout, seed.floor_mod(30), seed)))
 }
 
-test "so it is in gridded surveys" (seed: Int) {
+test "in gridded surveys, the rightful part of a split hole keeps the birth" (seed: Int) {
   expect_rightful_births(AlphaShapes(gridded_survey(seed)))
 }
 
 // Both halves start at (0, 0), and each has many triangles, whose inner edges are on neither ring.
-test "so it is where the halves lie on two equal circles" (seed: Int) {
+test "on two equal circles, the rightful half of a split hole keeps the birth" (seed: Int) {
   var rng = random.new(seed)
   rim = grid(1, 15).filter(point => (point.x - 7).pow(2) + (point.y - 4).pow(2) == 65)
   shore = (rim + rim.map(point => at(point.x, -point.y))).filter(_ => rng.below(2) == 0)
