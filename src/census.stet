@@ -2,8 +2,10 @@
 
 import graph { UnionFind }
 import ./filtration { Filtration }
-import ./joins { are_edges_of, least_joined }
+import ./geometry { Point }
+import ./joins { are_edges_of, least_joined, the_least_is_its_own }
 import ./mesh { Mesh }
+import ./shape { Island, are_joined_by }
 import ./timeline { Arrival, Stage }
 
 pub type LeastSize = Int where it >= 1
@@ -31,7 +33,7 @@ pub fn real_islands_by_stage(filtration: Filtration, least_size: LeastSize) -> L
     invariant are_counted(counts, filtration, least_size)
 
     proof sizes_add_up(mesh, edges, at)
-    proof one_more_edge(mesh, edges, at, least_size)
+    proof an_edge_updates_the_real_count(mesh, edges, at, least_size)
 
     // A stage is only counted once all of its edges are in.
     counts.grow_to(edge.stage, real)
@@ -122,7 +124,7 @@ proof fn sizes_add_up(mesh: Mesh, edges: [Arrival], at: Int) {
   }
 }
 
-proof fn one_more_edge(mesh: Mesh, edges: [Arrival], at: Int, least_size: Int) {
+proof fn an_edge_updates_the_real_count(mesh: Mesh, edges: [Arrival], at: Int, least_size: Int) {
   require are_edges_of(edges, mesh), 0 <= at < edges.size, least_size >= 1
 
   spec (before, after, ends) = (edges[..at], edges[..at + 1], mesh.vertices(edges[at].id))
@@ -147,5 +149,93 @@ proof fn one_more_edge(mesh: Mesh, edges: [Arrival], at: Int, least_size: Int) {
       v => v != max(a, b) and island_size(mesh, before, v) >= least_size,
       v => island_size(mesh, after, v) >= least_size,
     )
+  }
+}
+
+// Counting the large islands of a shape gives the same number as counting their least vertices.
+pub proof fn real_islands_are_counted(
+  islands: [Island],
+  mesh: Mesh,
+  edges: [Arrival],
+  least_size: Int,
+) {
+  require are_joined_by(islands, mesh, edges), least_size >= 1
+  require mesh.points.strictly_sorted((a, b) => a < b)
+  claim islands.count(island => island.points.size >= least_size)
+    == real_count(mesh, edges, least_size)
+
+  prove every vertex, point in mesh.points {
+    (least_joined(mesh, edges, vertex) == vertex)
+      == any island in islands { island.points[0] == point }
+  } by {
+    the_least_is_its_own(mesh, edges, vertex)
+  }
+
+  prove every island in islands {
+    every vertex, point in mesh.points {
+      if island.points[0] == point { island.points.size == island_size(mesh, edges, vertex) }
+    }
+  } by {
+    size_is_counted(island.points, mesh, edges, vertex, mesh.points.size)
+  }
+
+  large_ones_are_counted(islands, mesh, edges, least_size, mesh.points.size)
+}
+
+// Some points are as many as their vertices, which are among the first `count`.
+proof fn size_is_counted(points: [Point], mesh: Mesh, edges: [Arrival], least: Int, count: Int) {
+  require are_edges_of(edges, mesh), 0 <= count <= mesh.points.size
+  require mesh.points.strictly_sorted((a, b) => a < b), points.strictly_sorted((a, b) => a < b)
+  require every point in points { mesh.points[..count].has(point) }
+  require every vertex in 0..count {
+    points.has(mesh.points[vertex]) == (least_joined(mesh, edges, vertex) == least)
+  }
+
+  decreases count
+  claim points.size
+    == range_list(0, count).count(vertex => least_joined(mesh, edges, vertex) == least)
+
+  if count > 0 {
+    rest = if points.has(mesh.points[count - 1]) { points[..points.size - 1] } else { points }
+    size_is_counted(rest, mesh, edges, least, count - 1)
+  }
+}
+
+// The same goes for the large islands, and their least vertices.
+proof fn large_ones_are_counted(
+  islands: [Island],
+  mesh: Mesh,
+  edges: [Arrival],
+  least_size: Int,
+  count: Int,
+) {
+  require are_edges_of(edges, mesh), 0 <= count <= mesh.points.size, least_size >= 1
+  require mesh.points.strictly_sorted((a, b) => a < b)
+  require every island in islands {
+    island.points.size > 0 and mesh.points[..count].has(island.points[0])
+  }
+
+  require every j in 0..islands.size {
+    every i in 0..j { islands[i].points[0] < islands[j].points[0] }
+  }
+
+  require every vertex in 0..count {
+    (island_size(mesh, edges, vertex) == 0
+        or any island in islands { island.points[0] == mesh.points[vertex] })
+      and every island in islands {
+        if island.points[0] == mesh.points[vertex] {
+          island.points.size == island_size(mesh, edges, vertex)
+        }
+      }
+  }
+
+  decreases count
+  claim islands.count(island => island.points.size >= least_size)
+    == range_list(0, count).count(vertex => island_size(mesh, edges, vertex) >= least_size)
+
+  if count > 0 {
+    is_last = islands.last() is some(last) and last.points[0] == mesh.points[count - 1]
+    rest = if is_last { islands[..islands.size - 1] } else { islands }
+    large_ones_are_counted(rest, mesh, edges, least_size, count - 1)
   }
 }

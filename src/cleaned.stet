@@ -1,11 +1,11 @@
 // The shape of one radius, with its noise set apart.
 
-import ./census { LeastSize, island_size, real_count }
+import ./census { LeastSize, real_count, real_islands_are_counted }
 import ./filtration { Filtration }
 import ./geometry { Point, shoelace_sum }
 import ./holes { Holes, LeastArea, Spaces }
 import ./islands { EdgeRoles }
-import ./joins { are_edges_of, least_joined, the_least_is_its_own }
+import ./joins { are_edges_of }
 import ./lifetimes { Lifetime }
 import ./mesh { Mesh }
 import ./shape { Island, Ring, Shore, are_joined_by, bare_islands, is_hole, shores }
@@ -331,91 +331,4 @@ proof fn no_point_is_lost_or_shared(
 ) {
   require are_joined_by(plain, mesh, edges), cleaned.sorts_out(plain, mesh.points, least_size)
   claim cleaned.shares_out(mesh.points)
-}
-
-proof fn real_islands_are_counted(
-  islands: [Island],
-  mesh: Mesh,
-  edges: [Arrival],
-  least_size: Int,
-) {
-  require are_joined_by(islands, mesh, edges), least_size >= 1
-  require mesh.points.strictly_sorted((a, b) => a < b)
-  claim islands.count(island => island.points.size >= least_size)
-    == real_count(mesh, edges, least_size)
-
-  prove every vertex, point in mesh.points {
-    (least_joined(mesh, edges, vertex) == vertex)
-      == any island in islands { island.points[0] == point }
-  } by {
-    the_least_is_its_own(mesh, edges, vertex)
-  }
-
-  prove every island in islands {
-    every vertex, point in mesh.points {
-      if island.points[0] == point { island.points.size == island_size(mesh, edges, vertex) }
-    }
-  } by {
-    size_is_counted(island.points, mesh, edges, vertex, mesh.points.size)
-  }
-
-  large_ones_are_counted(islands, mesh, edges, least_size, mesh.points.size)
-}
-
-// Some points are as many as their vertices, which are among the first `count`.
-proof fn size_is_counted(points: [Point], mesh: Mesh, edges: [Arrival], least: Int, count: Int) {
-  require are_edges_of(edges, mesh), 0 <= count <= mesh.points.size
-  require mesh.points.strictly_sorted((a, b) => a < b), points.strictly_sorted((a, b) => a < b)
-  require every point in points { mesh.points[..count].has(point) }
-  require every vertex in 0..count {
-    points.has(mesh.points[vertex]) == (least_joined(mesh, edges, vertex) == least)
-  }
-
-  decreases count
-  claim points.size
-    == range_list(0, count).count(vertex => least_joined(mesh, edges, vertex) == least)
-
-  if count > 0 {
-    rest = if points.has(mesh.points[count - 1]) { points[..points.size - 1] } else { points }
-    size_is_counted(rest, mesh, edges, least, count - 1)
-  }
-}
-
-// The same goes for the large islands, and their least vertices.
-proof fn large_ones_are_counted(
-  islands: [Island],
-  mesh: Mesh,
-  edges: [Arrival],
-  least_size: Int,
-  count: Int,
-) {
-  require are_edges_of(edges, mesh), 0 <= count <= mesh.points.size, least_size >= 1
-  require mesh.points.strictly_sorted((a, b) => a < b)
-  require every island in islands {
-    island.points.size > 0 and mesh.points[..count].has(island.points[0])
-  }
-
-  require every j in 0..islands.size {
-    every i in 0..j { islands[i].points[0] < islands[j].points[0] }
-  }
-
-  require every vertex in 0..count {
-    (island_size(mesh, edges, vertex) == 0
-        or any island in islands { island.points[0] == mesh.points[vertex] })
-      and every island in islands {
-        if island.points[0] == mesh.points[vertex] {
-          island.points.size == island_size(mesh, edges, vertex)
-        }
-      }
-  }
-
-  decreases count
-  claim islands.count(island => island.points.size >= least_size)
-    == range_list(0, count).count(vertex => island_size(mesh, edges, vertex) >= least_size)
-
-  if count > 0 {
-    is_last = islands.last() is some(last) and last.points[0] == mesh.points[count - 1]
-    rest = if is_last { islands[..islands.size - 1] } else { islands }
-    large_ones_are_counted(rest, mesh, edges, least_size, count - 1)
-  }
 }

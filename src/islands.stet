@@ -1,7 +1,7 @@
 // How the edges, as they arrive, join the points into islands.
 
 import graph { UnionFind }
-import ./joins { are_edges_of, island_count, least_joined, one_more_edge }
+import ./joins { are_edges_of, island_count, least_joined, only_a_bridge_removes_an_island }
 import ./mesh { Mesh }
 import ./timeline { Stage, Timeline }
 
@@ -27,7 +27,7 @@ pub fn EdgeRoles.new(mesh: Mesh, edges: Timeline) -> EdgeRoles {
         == island_count(mesh, edges.arrivals[..min(at, edges.count_by(stage))])
     }
 
-    proof one_more_edge(mesh, edges.arrivals, at)
+    proof only_a_bridge_removes_an_island(mesh, edges.arrivals, at)
     (a, b) = mesh.vertices(edge.id)
     if islands.union(a, b) { bridges.push(edge) } else { loops.push(edge) }
   }

@@ -43,7 +43,7 @@ pub proof fn the_least_is_its_own(mesh: Mesh, edges: [Arrival], vertex: Int) {
 }
 
 // An edge leaves one island fewer if its ends weren't joined, and otherwise changes nothing.
-pub proof fn one_more_edge(mesh: Mesh, edges: [Arrival], at: Int) {
+pub proof fn only_a_bridge_removes_an_island(mesh: Mesh, edges: [Arrival], at: Int) {
   require are_edges_of(edges, mesh), 0 <= at < edges.size
 
   spec (before, after, ends) = (edges[..at], edges[..at + 1], mesh.vertices(edges[at].id))
