@@ -172,7 +172,7 @@ pub proof fn the_large_islands_are_real_and_the_rest_are_noise(
         shapes.filtration.mesh,
         shapes.filtration.edges.arrived_by(stage),
       ) returns bare {
-    cleaned.only_points_matter(drawn, bare.0, plain.islands, shapes.points(), least_size)
+    cleaned.only_points_matter(drawn, bare.islands, plain.islands, shapes.points(), least_size)
   }
 }
 

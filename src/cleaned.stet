@@ -31,62 +31,77 @@ pub fn at_stage(
   stage: Stage,
 ) -> CleanedShape {
   proved require holes.are_of(filtration), roles.come_from(filtration.edges)
-  claim if bare_islands(filtration.mesh, filtration.edges.arrived_by(stage)) returns bare {
-    result.sorts_out(bare.0, filtration.mesh.points, least_size)
+
+  spec mesh = filtration.mesh
+  spec edges = filtration.edges.arrived_by(stage)
+  claim if bare_islands(mesh, edges) returns bare {
+    result.sorts_out(bare.islands, mesh.points, least_size)
   }
 
-  claim result.shares_out(filtration.mesh.points)
-  claim result.islands.size
-    == real_count(filtration.mesh, filtration.edges.arrived_by(stage), least_size)
-
-  // Only the choice of holes depends on the least area.
-  spec arrived = filtration.edges.arrived_by(stage)
-  spec filled = filtration.triangles.arrived_by(stage)
-  claim without_rings(filtration.mesh, arrived, least_size) returns _
-  claim shores(filtration.mesh, arrived, filled) returns _
-  claim if without_rings(filtration.mesh, arrived, least_size) returns bare {
-    holes.spaces_at(filtration, roles, stage, bare.1) returns _
+  claim result.shares_out(mesh.points)
+  claim result.islands.size == real_count(mesh, edges, least_size)
+  claim Sketch.new(filtration, roles, holes, least_size, stage) returns _
+  claim if Sketch.new(filtration, roles, holes, least_size, stage) returns sketch {
+    sketch.is_drawn_as(result, least_area)
   }
 
-  claim if without_rings(filtration.mesh, arrived, least_size) returns bare
-      and holes.spaces_at(filtration, roles, stage, bare.1) returns open
-      and shores(filtration.mesh, arrived, filled) returns all {
-    spec drawn = Sketch {
-      mesh: filtration.mesh,
-      bare: bare.0.islands,
-      island_of: bare.1,
-      shores: all,
-      holes,
-      spaces: open,
-    }
+  Sketch(filtration, roles, holes, least_size, stage).draw(least_area)
+}
 
-    result.noise == bare.0.noise
-      and result.islands.size == bare.0.islands.size
-      and every k, island in result.islands { drawn.gives(island, k, least_area, all.size) }
+// All that a cleaned shape is drawn from, except the least area. So that can only affect which
+// holes are drawn, as least_area.stet proves.
+type Sketch {
+  filtration: read Filtration,
+  holes: read Holes,
+  spaces: Spaces,
+  ringless: Ringless,
+  shores: List<Shore>,
+}
+
+fn Sketch.new(
+  filtration: Filtration,
+  roles: EdgeRoles,
+  holes: Holes,
+  least_size: LeastSize,
+  stage: Stage,
+) -> Sketch {
+  proved require holes.are_of(filtration), roles.come_from(filtration.edges)
+
+  (mesh, edges) = (filtration.mesh, filtration.edges.arrived_by(stage))
+  ringless = without_rings(mesh, edges, least_size)
+  Sketch {
+    filtration,
+    holes,
+    spaces: holes.spaces_at(filtration, roles, stage, ringless.island_of),
+    ringless,
+    shores: shores(mesh, edges, filtration.triangles.arrived_by(stage)),
   }
+}
 
-  mesh = filtration.mesh
-  edges = filtration.edges.arrived_by(stage)
-  var (cleaned, island_of) = without_rings(mesh, edges, least_size)
-  spaces = holes.spaces_at(filtration, roles, stage, island_of)
-  found = shores(mesh, edges, filtration.triangles.arrived_by(stage))
-  spec sketch = Sketch { mesh, bare: cleaned.islands, island_of, shores: found, holes, spaces }
-  for at, shore in found {
+// Gives each real island its outline and its real holes.
+fn Sketch.draw(take self, least_area: LeastArea) -> CleanedShape {
+  spec sketch = old self
+  claim sketch.is_drawn_as(result, least_area)
+
+  var cleaned = take @ringless.shape
+  for at, shore in @shores {
     invariant every k, each in cleaned.islands { sketch.gives(each, k, least_area, at) }
 
-    owner = island_of[shore.vertices[0]] else continue
-    ring = shore.ring(mesh)
+    owner = @ringless.island_of[shore.vertices[0]] else continue
+    ring = shore.ring(@filtration.mesh)
     edit island = cleaned.islands[owner]
     if not is_hole(ring) {
       island.outline = ring
-    } else if holes.real_beside(shore.first, ring, owner, least_area, spaces, filtration)
+    } else if @holes.real_beside(shore.first, ring, owner, least_area, @spaces, @filtration)
         is some(lifetime) {
       island.holes.push(RealHole { ring, lifetime })
     }
   }
 
   for edit island in cleaned.islands {
-    invariant every k, each in cleaned.islands { sketch.gives(each, k, least_area, found.size) }
+    invariant every k, each in cleaned.islands {
+      sketch.gives(each, k, least_area, sketch.shores.size)
+    }
 
     island.holes.sort_with((a, b) => a.ring < b.ring)
   }

@@ -33,13 +33,9 @@ pub proof fn only_small_holes_go(
     after.is_thinned_from(before, larger)
   }
 
-  (mesh, edges) = (filtration.mesh, filtration.edges.arrived_by(stage))
   if at_stage(filtration, roles, holes, least_size, smaller, stage) returns before
       and at_stage(filtration, roles, holes, least_size, larger, stage) returns after
-      and without_rings(mesh, edges, least_size) returns bare
-      and holes.spaces_at(filtration, roles, stage, bare.1) returns spaces
-      and shores(mesh, edges, filtration.triangles.arrived_by(stage)) returns all {
-    sketch = Sketch { mesh, bare: bare.0.islands, island_of: bare.1, shores: all, holes, spaces }
+      and Sketch.new(filtration, roles, holes, least_size, stage) returns sketch {
     prove every k, island in after.islands {
       island.is_thinned_from(before.islands[k], larger)
     } by {
@@ -56,7 +52,7 @@ proof fn an_island_is_thinned(
   smaller: Int,
   larger: Int,
 ) {
-  require 0 <= k < sketch.bare.size, 0 <= smaller <= larger
+  require 0 <= k < sketch.ringless.shape.islands.size, 0 <= smaller <= larger
   require sketch.gives(before, k, smaller, sketch.shores.size)
   require sketch.gives(after, k, larger, sketch.shores.size)
   claim after.is_thinned_from(before, larger)
@@ -66,21 +62,18 @@ spec fn RealIsland.has_hole(self, ring: Ring) -> Bool {
   any hole in @holes { hole.ring == ring }
 }
 
-// What a cleaned shape is drawn from. None of it depends on the least area.
-spec data Sketch {
-  mesh: Mesh,
-  bare: List<RealIsland>,
-  island_of: List<Size?>,
-  shores: List<Shore>,
-  holes: Holes,
-  spaces: Spaces,
+// It has the sketch's noise and islands, each with the rings that all the shores give it.
+spec fn Sketch.is_drawn_as(self, cleaned: CleanedShape, least_area: Int) -> Bool {
+  cleaned.noise == @ringless.shape.noise
+    and cleaned.islands.size == @ringless.shape.islands.size
+    and every k, island in cleaned.islands { @gives(island, k, least_area, @shores.size) }
 }
 
 // Island k has the outline and the real holes that are among the first `count` shores.
 spec fn Sketch.gives(self, island: RealIsland, k: Int, least_area: Int, count: Int) -> Bool {
-  require 0 <= k < @bare.size, 0 <= count <= @shores.size
+  require 0 <= k < @ringless.shape.islands.size, 0 <= count <= @shores.size
 
-  island.points == @bare[k].points
+  island.points == @ringless.shape.islands[k].points
     and island.outline == @outline(k, count)
     and (every hole in island.holes {
       any at in 0..count { @real_hole(k, at, least_area) == hole.ring }
@@ -91,9 +84,9 @@ spec fn Sketch.gives(self, island: RealIsland, k: Int, least_area: Int, count: I
 }
 
 spec fn Sketch.outline(self, k: Int, count: Int) -> Ring {
-  require 0 <= k < @bare.size, 0 <= count <= @shores.size
+  require 0 <= k < @ringless.shape.islands.size, 0 <= count <= @shores.size
 
-  if count == 0 { return @bare[k].outline }
+  if count == 0 { return @ringless.shape.islands[k].outline }
   if @ring(k, count - 1) is some(ring) and not is_hole(ring) {
     ring
   } else {
@@ -117,6 +110,10 @@ spec fn Sketch.ring(self, k: Int, at: Int) -> Ring? {
   require 0 <= at < @shores.size
 
   shore = @shores[at]
-  owner = try @island_of.get(try shore.vertices.first())
-  if owner == k and @mesh.has_vertices(shore.vertices) { shore.ring(@mesh) } else { none }
+  owner = try @ringless.island_of.get(try shore.vertices.first())
+  if owner == k and @filtration.mesh.has_vertices(shore.vertices) {
+    shore.ring(@filtration.mesh)
+  } else {
+    none
+  }
 }

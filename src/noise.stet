@@ -2,31 +2,30 @@
 
 part of cleaned
 
-// The real islands, each outlined as if it were a stray, and the real island of each vertex.
-fn without_rings(
-  mesh: Mesh,
-  edges: [Arrival],
-  least_size: LeastSize,
-) -> (CleanedShape, List<Size?>) {
+// A cleaned shape whose islands are each outlined as if they were a stray, and have no holes.
+// `island_of` has each vertex's place among those islands, or none if it's noise.
+type Ringless { shape: CleanedShape, island_of: List<Size?> }
+
+fn without_rings(mesh: Mesh, edges: [Arrival], least_size: LeastSize) -> Ringless {
   proved require are_edges_of(edges, mesh), mesh.points.size <= 1 << 32
   proved require mesh.points.strictly_sorted((a, b) => a < b)
   claim if bare_islands(mesh, edges) returns bare {
-    result.0.sorts_out(bare.0, mesh.points, least_size)
+    result.shape.sorts_out(bare.islands, mesh.points, least_size)
   }
 
-  claim result.0.shares_out(mesh.points)
-  claim result.0.islands.size == real_count(mesh, edges, least_size)
-  claim every island in result.0.islands { island.holes.is_empty() }
-  claim result.1.size == mesh.points.size
-  claim every place in result.1 {
-    if place is some(k) { k < result.0.islands.size }
+  claim result.shape.shares_out(mesh.points)
+  claim result.shape.islands.size == real_count(mesh, edges, least_size)
+  claim every island in result.shape.islands { island.holes.is_empty() }
+  claim result.island_of.size == mesh.points.size
+  claim every place in result.island_of {
+    if place is some(k) { k < result.shape.islands.size }
   }
 
-  (bare, bare_of) = bare_islands(mesh, edges)
+  bare = bare_islands(mesh, edges)
   var islands = List<RealIsland>(), places = List<Size?>()
-  spec all = bare
-  proof real_islands_are_counted(bare, mesh, edges, least_size)
-  for at, island in take bare {
+  spec all = bare.islands
+  proof real_islands_are_counted(all, mesh, edges, least_size)
+  for at, island in take bare.islands {
     invariant places.size == at and are_the_large_ones(islands, all[..at], least_size)
     invariant islands.size == all[..at].count(each => each.points.size >= least_size)
     invariant every k, place in places {
@@ -41,7 +40,7 @@ fn without_rings(
     }
   }
 
-  island_of = bare_of.map(index => places[index])
+  island_of = bare.island_of.map(index => places[index])
   var noise = List<Point>()
   for vertex, point in mesh.points {
     invariant noise.strictly_sorted((a, b) => a < b)
@@ -55,7 +54,7 @@ fn without_rings(
 
   cleaned = CleanedShape { islands, noise }
   proof no_point_is_lost_or_shared(cleaned, all, mesh, edges, least_size)
-  (cleaned, island_of)
+  Ringless { shape: cleaned, island_of }
 }
 
 // The rest is only for claims.

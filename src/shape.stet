@@ -42,21 +42,21 @@ pub fn at_stage(filtration: Filtration, stage: Stage) -> Shape {
   claim every island in result.islands { island.keeps_to_its_points() and island.holes.is_sorted() }
   claim bare_islands(filtration.mesh, filtration.edges.arrived_by(stage)) returns _
   claim if bare_islands(filtration.mesh, filtration.edges.arrived_by(stage)) returns bare {
-    every k, island in result.islands { island.points == bare.0[k].points }
+    every k, island in result.islands { island.points == bare.islands[k].points }
   }
 
   mesh = filtration.mesh
   edges = filtration.edges.arrived_by(stage)
-  (bare, island_of) = bare_islands(mesh, edges)
-  spec start = bare
-  var islands = bare
+  bare = bare_islands(mesh, edges)
+  spec start = bare.islands
+  var islands = take bare.islands
   for shore in shores(mesh, edges, filtration.triangles.arrived_by(stage)) {
     invariant islands.size == start.size
     invariant every k, each in islands {
       each.points == start[k].points and each.keeps_to_its_points()
     }
 
-    (ring, owner) = (shore.ring(mesh), island_of[shore.vertices[0]])
+    (ring, owner) = (shore.ring(mesh), bare.island_of[shore.vertices[0]])
     prove every vertex in shore.vertices { start[owner].points.has(mesh.points[vertex]) }
     prove every point in ring { start[owner].points.has(point) }
     edit island = islands[owner]
@@ -77,14 +77,17 @@ pub fn at_stage(filtration: Filtration, stage: Stage) -> Shape {
   Shape { islands }
 }
 
-// The islands, as if each were a stray at its least point, and the island of each vertex.
-pub fn bare_islands(mesh: Mesh, edges: [Arrival]) -> (List<Island>, List<Size>) {
+// The islands, each outlined as if it were a stray at its least point, and each vertex's island.
+pub data BareIslands { islands: List<Island>, island_of: List<Size> }
+
+pub fn bare_islands(mesh: Mesh, edges: [Arrival]) -> BareIslands {
   proved require are_edges_of(edges, mesh), mesh.points.size <= 1 << 32
   proved require mesh.points.strictly_sorted((a, b) => a < b)
-  claim are_joined_by(result.0, mesh, edges) and result.1.size == mesh.points.size
-  claim every island in result.0 { island.keeps_to_its_points() }
-  claim every vertex, k in result.1 {
-    k < result.0.size and result.0[k].points[0] == mesh.points[least_joined(mesh, edges, vertex)]
+  claim are_joined_by(result.islands, mesh, edges) and result.island_of.size == mesh.points.size
+  claim every island in result.islands { island.keeps_to_its_points() }
+  claim every vertex, k in result.island_of {
+    k < result.islands.size
+      and result.islands[k].points[0] == mesh.points[least_joined(mesh, edges, vertex)]
   }
 
   var islands = List<Island>(), island_of = List<Size>()
@@ -118,7 +121,7 @@ pub fn bare_islands(mesh: Mesh, edges: [Arrival]) -> (List<Island>, List<Size>) 
     prove islands[island_of[vertex]].points.has(point)
   }
 
-  (islands, island_of)
+  BareIslands { islands, island_of }
 }
 
 // The least vertex of each vertex's island.
