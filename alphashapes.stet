@@ -29,6 +29,8 @@ import ./src/holes { Holes, LeastArea }
 import ./src/islands { EdgeRoles }
 import ./src/joins { an_edge_joins_its_ends, only_edges_join }
 import ./src/lifetimes
+import ./src/names { island_lifetimes }
+import ./src/openings { add_hole_lifetimes }
 import ./src/radius as radii
 import ./src/shape
 import ./src/timeline { Arrival, Stage }
@@ -209,7 +211,10 @@ pub fn AlphaShapes.counts_at(self, radius: Radius) -> Counts {
 
 // The birth and death of every island and hole, with the longest-lived first.
 pub fn AlphaShapes.lifetimes(self) -> List<Lifetime> {
-  lifetimes.longest_first(@filtration, @roles)
+  var all = island_lifetimes(@filtration, @roles.bridges)
+  add_hole_lifetimes(edit all, @filtration, @roles.loops)
+  all.sort_by(lifetime => -lifetime.length())
+  all
 }
 
 // The least radius that gives at most this many islands, or none if no radius does.

@@ -4,8 +4,9 @@ import graph { UnionFind }
 import ./filtration { Filtration }
 import ./geometry { Point, encloses_at_least, shoelace_sum }
 import ./islands { EdgeRoles }
-import ./lifetimes { Lifetime, Opening, openings }
+import ./lifetimes { Lifetime }
 import ./mesh { HalfEdge, half_of, twin }
+import ./openings { Opening, openings }
 import ./radius { Radius, compare_sums }
 import ./regions { Regions, are_regions_of }
 import ./timeline { Arrival, Stage }
