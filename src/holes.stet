@@ -8,13 +8,13 @@ import ./lifetimes { Lifetime }
 import ./mesh { HalfEdge, half_of, twin }
 import ./openings { Opening, openings }
 import ./radius { Radius, compare_sums }
-import ./regions { Regions, are_regions_of }
+import ./regions { Region, Regions }
 import ./timeline { Arrival, Stage }
 
 pub type LeastArea = Int where it >= 0
 
-// Regions are numbered as in regions.stet. A hole is listed under the region that closes it.
-pub type Holes { region_of: List<Size>, by_region: List<Hole?> }
+// A hole is listed under the region that closes it.
+pub type Holes { regions: Regions, by_region: List<Hole?> }
 
 type Hole { opening: Opening, lasts: Bool }
 
@@ -23,15 +23,15 @@ pub fn Holes.new(filtration: Filtration, roles: EdgeRoles, least_life: Radius) -
   claim result.are_of(filtration)
 
   regions = Regions(filtration)
-  var by_region = List<Hole?>.filled(filtration.triangles.arrivals.size + 1, none)
+  var by_region = List<Hole?>.filled(regions.count(), none)
   for opening in openings(filtration, roles.loops, regions) {
-    by_region[regions.by_half[opening.triangle.id]] = Hole {
+    by_region[opening.closer] = Hole {
       opening,
-      lasts: lasts(opening.lifetime(filtration), least_life),
+      lasts: lasts(opening.lifetime(filtration, regions), least_life),
     }
   }
 
-  Holes { region_of: regions.by_half, by_region }
+  Holes { regions, by_region }
 }
 
 fn lasts(life: Lifetime, least_life: Radius) -> Bool {
@@ -47,7 +47,7 @@ fn is_large(ring: [Point], least_area: LeastArea) -> Bool {
 // The open spaces of one stage. For each region, `closers` has the one that closes its hole.
 // A face is what a space becomes if the noise is taken out of it, so it takes in the noise's own
 // holes. Faces are named by their least regions, and each has the last real island that it borders.
-pub type Spaces { closers: List<Size>, faces: List<Size>, last_islands: List<Size> }
+pub type Spaces { closers: List<Region>, faces: List<Region>, last_islands: List<Size> }
 
 // `island_of` has each vertex's real island, and those are numbered in order of their least points.
 pub fn Holes.spaces_at(
@@ -62,21 +62,21 @@ pub fn Holes.spaces_at(
   claim result.are_of(filtration)
 
   (mesh, loops, bridges) = (filtration.mesh, roles.loops, roles.bridges)
-  var regions = UnionFind.new()
-  for edge in loops.arrivals[loops.count_by(stage)..] { @merge_sides(edit regions, edge) }
-  closers = regions.labels(@by_region.size)
+  var merged = UnionFind.new()
+  for edge in loops.arrivals[loops.count_by(stage)..] { @merge_sides(edit merged, edge) }
+  closers = merged.labels(@by_region.size)
 
   for edge in loops.arrived_by(stage) {
-    if island_of[mesh.origin(half_of(edge.id))] is none { @merge_sides(edit regions, edge) }
+    if island_of[mesh.origin(half_of(edge.id))] is none { @merge_sides(edit merged, edge) }
   }
 
   // The bridges that are still to come join up all the islands. So if a face has a real island in
   // it, one of them leads from that island into the face.
-  faces = regions.labels(@by_region.size)
+  faces = merged.labels(@by_region.size)
   var last_islands = List.filled(faces.size, Size(0))
   for bridge in bridges.arrivals[bridges.count_by(stage)..] {
     (a, b) = mesh.vertices(bridge.id)
-    edit last = last_islands[faces[@region_of[half_of(bridge.id)]]]
+    edit last = last_islands[faces[@regions.left_of(half_of(bridge.id))]]
     for end in [a, b] {
       if island_of[end] is some(island) { last = max(last, island) }
     }
@@ -85,10 +85,9 @@ pub fn Holes.spaces_at(
   Spaces { closers, faces, last_islands }
 }
 
-fn Holes.merge_sides(self, edit regions: UnionFind, edge: Arrival) {
-  proved require 2 * edge.id + 1 < @region_of.size, every region in @region_of { region < 1 << 32 }
-
-  _ = regions.union(@region_of[half_of(edge.id)], @region_of[twin(half_of(edge.id))])
+fn Holes.merge_sides(self, edit merged: UnionFind, edge: Arrival) {
+  (near, far) = @regions.beside(edge)
+  _ = merged.union(near, far)
 }
 
 // The lifetime of the hole on the right of a real island's half-edge, if that hole is real.
@@ -104,13 +103,13 @@ pub fn Holes.real_beside(
   proved require @are_of(filtration), spaces.are_of(filtration), filtration.mesh.has(half)
   claim (result is not none) == @is_real(half, ring, island, least_area, spaces)
 
-  region = @region_of[twin(half)]
+  region = @regions.left_of(twin(half))
   hole = @by_region[spaces.closers[region]] else panic("each open hole is listed")
 
   // An island comes before all those that lie inside it.
   surrounds_another = spaces.last_islands[spaces.faces[region]] > island
   is_real = surrounds_another or (hole.lasts and is_large(ring, least_area))
-  if is_real { hole.opening.lifetime(filtration) } else { none }
+  if is_real { hole.opening.lifetime(filtration, @regions) } else { none }
 }
 
 // The rest is only for claims.
@@ -123,7 +122,8 @@ pub spec fn Holes.is_real(
   least_area: Int,
   spaces: Spaces,
 ) -> Bool {
-  region = @region_of.get(twin(half)) else return false
+  if not @regions.has(twin(half)) { return false }
+  region = @regions.left_of(twin(half))
   closer = spaces.closers.get(region) else return false
   face = spaces.faces.get(region) else return false
   (spaces.last_islands.get(face) else 0) > island
@@ -133,7 +133,7 @@ pub spec fn Holes.is_real(
 }
 
 pub spec fn Holes.are_of(self, filtration: Filtration) -> Bool {
-  are_regions_of(@region_of, filtration) and are_listed(@by_region, filtration)
+  @regions.are_of(filtration) and are_listed(@by_region, filtration)
 }
 
 spec fn are_listed(by_region: [Hole?], filtration: Filtration) -> Bool {

@@ -3,30 +3,31 @@
 import graph { UnionFind }
 import ./filtration { Filtration }
 import ./lifetimes { HoleFeature, Lifetime }
-import ./mesh { half_of, twin }
-import ./regions { Regions, outside }
+import ./regions { Region, Regions, outside }
 import ./timeline { Arrival, Timeline }
 
-// A hole, as the edge that opens it and the triangle that closes it.
-pub data Opening { edge: Arrival, triangle: Arrival }
+// A hole, as the edge that opens it and the region whose triangle closes it.
+pub data Opening { edge: Arrival, closer: Region }
 
-pub fn Opening.lifetime(self, filtration: Filtration) -> Lifetime {
-  proved require @is_in(filtration)
+pub fn Opening.lifetime(self, filtration: Filtration, regions: Regions) -> Lifetime {
+  proved require regions.are_of(filtration), @is_in(filtration)
 
-  mesh = filtration.mesh
-  hole = HoleFeature { opened_by: mesh.ends(@edge.id), closed_by: mesh.corners(@triangle.id) }
+  (mesh, triangle) = (filtration.mesh, regions.triangle(@closer))
+  hole = HoleFeature { opened_by: mesh.ends(@edge.id), closed_by: mesh.corners(triangle.id) }
   Lifetime {
     feature: :hole(hole),
     birth: filtration.radius(@edge.stage),
-    death: filtration.radius(@triangle.stage),
+    death: filtration.radius(triangle.stage),
   }
 }
 
 pub fn add_hole_lifetimes(edit lifetimes: List<Lifetime>, filtration: Filtration, loops: Timeline) {
   proved require every edge in loops.arrivals { filtration.edges.arrivals.has(edge) }
 
-  holes = openings(filtration, loops, Regions(filtration))
-  for opening in holes { lifetimes.push(opening.lifetime(filtration)) }
+  regions = Regions(filtration)
+  for opening in openings(filtration, loops, regions) {
+    lifetimes.push(opening.lifetime(filtration, regions))
+  }
 }
 
 // This runs time backward. Each triangle is then a new hole, and taking away a loop edge merges the
@@ -37,25 +38,23 @@ pub fn openings(filtration: Filtration, loops: Timeline, regions: Regions) -> Li
   proved require regions.are_of(filtration)
   claim every opening in result { opening.is_in(filtration) }
 
-  (region_of, triangles) = (regions.by_half, regions.triangles)
   var merged = UnionFind.new(), found = List<Opening>()
   for tied in reverse loops.arrivals.chunks_by(edge => edge.stage) {
     // Tied edges open their holes together, so all their sides are found before any is taken away.
     var walls = List<Wall>()
     for edge in tied {
       invariant every wall in walls {
-        filtration.edges.arrivals.has(wall.edge) and max(wall.near, wall.far) <= triangles.size
+        filtration.edges.arrivals.has(wall.edge) and max(wall.near, wall.far) < regions.count()
       }
 
-      near = merged.find(region_of[half_of(edge.id)])
-      far = merged.find(region_of[twin(half_of(edge.id))])
-      walls.push(Wall { edge, near, far })
+      (near, far) = regions.beside(edge)
+      walls.push(Wall { edge, near: merged.find(near), far: merged.find(far) })
     }
 
     for wall in take_away(edit merged, walls) {
       // A hole that closes at the radius where it opens is in no shape.
-      triangle = triangles[wall.far - 1]
-      if triangle.stage != wall.edge.stage { found.push(Opening { edge: wall.edge, triangle }) }
+      if regions.triangle(wall.far).stage == wall.edge.stage { continue }
+      found.push(Opening { edge: wall.edge, closer: wall.far })
     }
   }
 
@@ -63,19 +62,19 @@ pub fn openings(filtration: Filtration, loops: Timeline, regions: Regions) -> Li
 }
 
 // A loop edge, and the regions on its two sides.
-type Wall { edge: Arrival, near: Size, far: Size }
+type Wall { edge: Arrival, near: Region, far: Region }
 
 fn Wall.turned(self) -> Wall { Wall { edge: @edge, near: @far, far: @near } }
 
 // Merges the regions that some walls part, and returns the walls, each turned so that its far side
 // is the hole that it opened. The regions that merge into one form a tree, whose root is the
 // least. Each of the others gets its wall that leads toward that root.
-fn take_away(edit regions: UnionFind, walls: [Wall]) -> List<Wall> {
+fn take_away(edit merged: UnionFind, walls: [Wall]) -> List<Wall> {
   proved require every wall in walls { max(wall.near, wall.far) < 1 << 32 }
   claim every wall in result { wall.is_among(walls) and wall.far != outside }
 
   for wall in walls {
-    if not regions.union(wall.near, wall.far) { panic("a loop in the plane has two sides") }
+    if not merged.union(wall.near, wall.far) { panic("a loop in the plane has two sides") }
   }
 
   // Most radii have no tie, and skip the cost of the search.
@@ -83,13 +82,13 @@ fn take_away(edit regions: UnionFind, walls: [Wall]) -> List<Wall> {
     return [if only.near < only.far { only } else { only.turned() }]
   }
 
-  var of_roots = List<Wall>(), unreached = Map<Size, List<Wall>>()
+  var of_roots = List<Wall>(), unreached = Map<Region, List<Wall>>()
   for wall in walls {
     invariant are_among(of_roots, walls)
       and every region, rim in unreached { region != outside and are_among(rim, walls) }
 
     for side in [wall, wall.turned()] {
-      if regions.find(side.near) == side.near {
+      if merged.find(side.near) == side.near {
         of_roots.push(side)
       } else {
         unreached.get_or_insert(side.near, []).push(side)
@@ -116,7 +115,7 @@ fn take_away(edit regions: UnionFind, walls: [Wall]) -> List<Wall> {
 // The rest is only for claims.
 
 pub spec fn Opening.is_in(self, filtration: Filtration) -> Bool {
-  filtration.edges.arrivals.has(@edge) and filtration.triangles.arrivals.has(@triangle)
+  filtration.edges.arrivals.has(@edge) and outside < @closer <= filtration.triangles.arrivals.size
 }
 
 spec fn Wall.is_among(self, walls: [Wall]) -> Bool { walls.has(self) or walls.has(@turned()) }

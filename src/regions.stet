@@ -1,13 +1,16 @@
 // Numbers the outside and the triangles, so that a hole is closed by the least region in it.
 
 import ./filtration { Filtration }
-import ./mesh { HalfEdge, Mesh, edge_of, twin }
+import ./mesh { HalfEdge, Mesh, edge_of, half_of, twin }
 import ./timeline { Arrival }
 
-pub const outside: Size = 0
+// The outside is 0, and the triangles follow, from the last to be filled to the first.
+pub type Region = Size
 
-// Region n is `triangles[n - 1]`, and `by_half` has the region on each half-edge's left.
-pub data Regions { triangles: List<Arrival>, by_half: List<Size> }
+pub const outside: Region = 0
+
+// `triangles` has the regions from 1 on, and `by_half` has the region on each half-edge's left.
+pub type Regions { triangles: List<Arrival>, by_half: List<Region> }
 
 pub fn Regions.new(filtration: Filtration) -> Regions {
   claim result.are_of(filtration)
@@ -20,6 +23,27 @@ pub fn Regions.new(filtration: Filtration) -> Regions {
   }
 
   Regions { triangles, by_half }
+}
+
+pub fn Regions.count(self) -> Size { @triangles.size + 1 }
+
+pub fn Regions.triangle(self, region: Region) -> Arrival {
+  proved require outside < region < @count()
+
+  @triangles[region - 1]
+}
+
+pub fn Regions.left_of(self, half: HalfEdge) -> Region {
+  proved require @has(half)
+
+  @by_half[half]
+}
+
+// The regions on an edge's two sides.
+pub fn Regions.beside(self, edge: Arrival) -> (Region, Region) {
+  proved require edge.id < 1 << 55, @has(twin(half_of(edge.id)))
+
+  (@left_of(half_of(edge.id)), @left_of(twin(half_of(edge.id))))
 }
 
 // The triangles, from the last to be filled to the first. Holes that close together come in order
@@ -74,13 +98,11 @@ fn key_of(step: HalfEdge, mesh: Mesh) -> Int {
 
 // The rest is only for claims.
 
+pub spec fn Regions.has(self, half: HalfEdge) -> Bool { half < @by_half.size }
+
 pub spec fn Regions.are_of(self, filtration: Filtration) -> Bool {
-  are_regions_of(@by_half, filtration)
+  @by_half.size == 2 * filtration.mesh.edge_count()
+    and (every region in @by_half { region <= @triangles.size })
     and @triangles.size == filtration.triangles.arrivals.size
     and every triangle in @triangles { filtration.triangles.arrivals.has(triangle) }
-}
-
-pub spec fn are_regions_of(region_of: [Size], filtration: Filtration) -> Bool {
-  region_of.size == 2 * filtration.mesh.edge_count()
-    and every region in region_of { region <= filtration.triangles.arrivals.size }
 }
