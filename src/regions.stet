@@ -2,7 +2,7 @@
 
 import ./filtration { Filtration }
 import ./mesh { HalfEdge, Mesh, edge_of, half_of, twin }
-import ./timeline { Arrival }
+import ./timeline { Arrival, Stage }
 
 // The outside is 0, and the triangles follow, from the last to be filled to the first.
 pub type Region = Size
@@ -16,7 +16,9 @@ pub fn Regions.new(filtration: Filtration) -> Regions {
   claim result.are_of(filtration)
 
   mesh = filtration.mesh
-  triangles = last_first(filtration)
+  var triangles = filtration.triangles.arrivals.reversed()
+  break_ties(edit triangles, filtration)
+
   var by_half = List.filled(2 * mesh.edge_count(), outside)
   for index, triangle in triangles {
     for side in mesh.sides(triangle.id) { by_half[side] = index + 1 }
@@ -46,35 +48,39 @@ pub fn Regions.beside(self, edge: Arrival) -> (Region, Region) {
   (@left_of(half_of(edge.id)), @left_of(twin(half_of(edge.id))))
 }
 
-// The triangles, from the last to be filled to the first. Holes that close together come in order
-// of their last rings.
-fn last_first(filtration: Filtration) -> List<Arrival> {
-  claim result.size == filtration.triangles.arrivals.size
-  claim every triangle in result { filtration.triangles.arrivals.has(triangle) }
+// Sorts each run of triangles that are filled together, so that the holes which they close come in
+// order of their last rings.
+fn break_ties(edit triangles: [Arrival], filtration: Filtration) {
+  proved require every triangle in triangles { filtration.triangles.arrivals.has(triangle) }
+  claim every triangle in triangles { filtration.triangles.arrivals.has(triangle) }
 
-  var ordered = filtration.triangles.arrivals.reversed(), start = 0
-  var is_late = List.filled(filtration.mesh.edge_count(), false)
-  for at in 0..ordered.size {
-    stage = ordered[at].stage
-    if ordered.get(at + 1)?.stage == stage { continue }
+  var is_late = List.filled(filtration.mesh.edge_count(), false), start = 0
+  for at in 0..triangles.size {
+    stage = triangles[at].stage
+    if triangles.get(at + 1)?.stage == stage { continue }
     if start < at {
-      // An edge that arrives with its triangle is on no ring just before then.
-      for edge in reverse filtration.edges.arrived_by(stage) {
-        if edge.stage < stage { break }
-        is_late[edge.id] = true
-      }
-
-      sort_by_ring(edit ordered[start..=at], filtration.mesh, is_late)
+      mark_late_edges(edit is_late, filtration, stage)
+      sort_by_ring(edit triangles[start..=at], filtration.mesh, is_late)
     }
 
     start = at + 1
   }
+}
 
-  ordered
+// An edge is late if it only arrives with the tied triangles, and so is on no ring just before they
+// do. Marks from later stages can stay, since no triangle arrives before its sides.
+fn mark_late_edges(edit is_late: [Bool], filtration: Filtration, stage: Stage) {
+  proved require is_late.size == filtration.mesh.edge_count()
+
+  for edge in reverse filtration.edges.arrived_by(stage) {
+    if edge.stage < stage { break }
+    is_late[edge.id] = true
+  }
 }
 
 // Just before a hole closes, it's one or more triangles on a circle. Its ring sets out clockwise
 // from the least corner of one of them. No other ring takes that step, so it decides their order.
+// Each triangle is sorted by its own such step, and a hole's place is that of its first triangle.
 fn sort_by_ring(edit tied: [Arrival], mesh: Mesh, is_late: [Bool]) {
   proved require every triangle in tied { triangle.id < 2 * mesh.edge_count() }
   proved require is_late.size == mesh.edge_count(), mesh.points.size < 1 << 32
@@ -82,6 +88,9 @@ fn sort_by_ring(edit tied: [Arrival], mesh: Mesh, is_late: [Bool]) {
 
   var keyed = tied.map(triangle => {
     step = mesh.counterclockwise(triangle.id)
+
+    // A step along a late edge cuts across its hole, and its own key could be less than the ring's.
+    // The largest key keeps it from giving the hole too early a place.
     (if is_late[edge_of(step)] { Int.max_value() } else { key_of(step, mesh) }, triangle)
   })
 
