@@ -5,7 +5,7 @@ part noise, least_area
 import ./census { LeastSize, real_count, real_islands_are_counted }
 import ./filtration { Filtration }
 import ./geometry { Point, shoelace_sum }
-import ./holes { Holes, LeastArea, Spaces }
+import ./holes { Holes, LeastArea, OpenHoles }
 import ./islands { EdgeRoles }
 import ./joins { are_edges_of }
 import ./lifetimes { Lifetime }
@@ -50,13 +50,7 @@ pub fn at_stage(
 
 // All that a cleaned shape is drawn from, except the least area. So that can only affect which
 // holes are drawn, as least_area.stet proves.
-type Sketch {
-  filtration: read Filtration,
-  holes: read Holes,
-  spaces: Spaces,
-  ringless: Ringless,
-  shores: List<Shore>,
-}
+type Sketch { mesh: read Mesh, ringless: Ringless, shores: List<Shore>, holes: OpenHoles }
 
 fn Sketch.new(
   filtration: Filtration,
@@ -69,13 +63,9 @@ fn Sketch.new(
 
   (mesh, edges) = (filtration.mesh, filtration.edges.arrived_by(stage))
   ringless = without_rings(mesh, edges, least_size)
-  Sketch {
-    filtration,
-    holes,
-    spaces: holes.spaces_at(filtration, roles, stage, ringless.island_of),
-    ringless,
-    shores: shores(mesh, edges, filtration.triangles.arrived_by(stage)),
-  }
+  open = holes.open_at(filtration, roles, stage, ringless.island_of)
+  found = shores(mesh, edges, filtration.triangles.arrived_by(stage))
+  Sketch { mesh, ringless, shores: found, holes: open }
 }
 
 // Gives each real island its outline and its real holes.
@@ -88,12 +78,11 @@ fn Sketch.draw(take self, least_area: LeastArea) -> CleanedShape {
     invariant every k, each in cleaned.islands { sketch.gives(each, k, least_area, at) }
 
     owner = @ringless.island_of[shore.vertices[0]] else continue
-    ring = shore.ring(@filtration.mesh)
+    ring = shore.ring(@mesh)
     edit island = cleaned.islands[owner]
     if not is_hole(ring) {
       island.outline = ring
-    } else if @holes.real_beside(shore.first, ring, owner, least_area, @spaces, @filtration)
-        is some(lifetime) {
+    } else if @holes.real_beside(shore.first, ring, owner, least_area) is some(lifetime) {
       island.holes.push(RealHole { ring, lifetime })
     }
   }

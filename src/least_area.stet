@@ -98,11 +98,7 @@ spec fn Sketch.real_hole(self, k: Int, at: Int, least_area: Int) -> Ring? {
   require 0 <= at < @shores.size
 
   ring = try @ring(k, at)
-  if is_hole(ring) and @holes.is_real(@shores[at].first, ring, k, least_area, @spaces) {
-    ring
-  } else {
-    none
-  }
+  if is_hole(ring) and @holes.is_real(@shores[at].first, ring, k, least_area) { ring } else { none }
 }
 
 // The ring of a shore, if it's one of island k's.
@@ -111,9 +107,5 @@ spec fn Sketch.ring(self, k: Int, at: Int) -> Ring? {
 
   shore = @shores[at]
   owner = try @ringless.island_of.get(try shore.vertices.first())
-  if owner == k and @filtration.mesh.has_vertices(shore.vertices) {
-    shore.ring(@filtration.mesh)
-  } else {
-    none
-  }
+  if owner == k and @mesh.has_vertices(shore.vertices) { shore.ring(@mesh) } else { none }
 }

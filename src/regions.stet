@@ -10,7 +10,7 @@ pub type Region = Size
 pub const outside: Region = 0
 
 // `triangles` has the regions from 1 on, and `by_half` has the region on each half-edge's left.
-pub type Regions { triangles: List<Arrival>, by_half: List<Region> }
+pub type Regions { triangles: List<Arrival>, pub readonly by_half: List<Region> }
 
 pub fn Regions.new(filtration: Filtration) -> Regions {
   claim result.are_of(filtration)

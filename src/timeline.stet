@@ -30,6 +30,8 @@ pub fn Timeline.count_by(self, stage: Stage) -> Size {
 
 pub fn Timeline.arrived_by(self, stage: Stage) -> [Arrival] { @arrivals[..@count_by(stage)] }
 
+pub fn Timeline.still_to_come(self, stage: Stage) -> [Arrival] { @arrivals[@count_by(stage)..] }
+
 // The first stage by which this many have arrived, if they ever do.
 pub fn Timeline.first_stage_with(self, count: Int) -> Stage? {
   claim every stage: Stage {
