@@ -24,6 +24,8 @@ pub data HoleFeature { opened_by: [Point; 2], closed_by: [Point; 3] }
 // infinite.
 pub fn Lifetime.length(self) -> F64 {
   death = @death else return F64.infinity()
+
+  // Every island in `lifetimes()` is born at zero, but a caller can make one by hand that isn't.
   if @feature is :island(_) and @birth == Radius.zero() { return death.to_float() }
   difference(death, @birth)
 }

@@ -1,8 +1,15 @@
 // An exact radius. A circle through integer points seldom has a rational radius, but its square is
 // always a fraction, so that is what's kept.
 
+part difference
+
 import big { Integer }
 import ./fraction { Fraction }
+
+// A float is a whole number of up to `float_digits` binary digits, times a power of two that's at
+// least 2^least_exponent.
+const float_digits = 53
+const least_exponent = -1074
 
 // The fraction isn't reduced, since that costs far more than making or comparing it.
 pub type Radius { numerator: Integer, denominator: Integer }
@@ -94,58 +101,6 @@ pub fn Radius.to_float(self) -> F64 {
   if exactly(length).compare(self) < 0 { length.nextafter(F64.infinity()) } else { length }
 }
 
-// One radius minus another, rounded toward zero to the very next float.
-pub fn difference(a: Radius, b: Radius) -> F64 {
-  (p, q) = (a.numerator.mul(b.denominator), b.numerator.mul(a.denominator))
-  (sum, gap, bottom) = (p.add(q), p.sub(q), a.denominator.mul(b.denominator))
-  if gap.is_zero() { return 0.0 }
-
-  // Subtracting close floats leaves mostly their rounding. So the guess is (a² - b²) / (a + b),
-  // where the subtraction is exact.
-  scale = if gap.negative { b.scale() } else { a.scale() }
-  guess = scaled_down(gap, bottom, scale).abs() / (a.near(scale) + b.near(scale))
-
-  // The answer is a whole number of 2^unit, even if the guess has just passed a power of two.
-  unit = max((0.99 * guess).frexp().1 + scale - 53, -1074)
-  (up, down) = (max(2 * unit, 0), max(-2 * unit, 0))
-  exact = Difference {
-    sum: sum.shl(down),
-    cross: p.mul(q).shl(2 * down + 2),
-    bottom: bottom.shl(up),
-  }
-
-  units = exact.whole_part(guess.ldexp(scale - unit).to_int_clamped(0, max_units))
-
-  // A float has 53 binary digits.
-  digits = if units < 1 << 53 { units } else { units - units % 2 }
-  F64(gap.sign() * digits).ldexp(unit)
-}
-
-const max_units = 1 << 54
-
-// A difference of two radii, whose square is (sum - √cross) / bottom.
-type Difference { sum: Integer, cross: Integer, bottom: Integer }
-
-// The guess only decides how many steps this takes.
-fn Difference.whole_part(self, guess: Size) -> Size {
-  var whole = guess
-  if @is_at_least(whole) {
-    while whole < max_units and @is_at_least(whole + 1) { whole += 1 }
-  } else {
-    while whole > 0 {
-      whole -= 1
-      if @is_at_least(whole) { break }
-    }
-  }
-
-  whole
-}
-
-fn Difference.is_at_least(self, length: Size) -> Bool {
-  rest = @sum.sub(@bottom.mul(Integer.from_i128(i128(length) * length)))
-  not rest.negative and rest.mul(rest).compare(@cross) >= 0
-}
-
 // Returns -1, 0 or 1, as a + b is less than, equal to or greater than c + d. This is exact.
 pub fn compare_sums(a: Radius, b: Radius, c: Radius, d: Radius) -> Int {
   // Over one denominator, the sums are √p + √q and √r + √s.
@@ -181,24 +136,36 @@ fn Radius.near(self, scale: Int) -> F64 {
 fn scaled_down(top: Integer, bottom: Integer, scale: Int) -> F64 {
   require -(1 << 54) <= scale <= 1 << 54
 
-  top.shl(max(-2 * scale, 0)).divide_to_float(bottom.shl(max(2 * scale, 0)))
+  shift = Shift(-scale)
+  top.shl(shift.top).divide_to_float(bottom.shl(shift.bottom))
     else panic("a square that's scaled to near 1 fits in a float")
 }
 
-// A float has 52 binary digits, and a leading 1 that isn't stored unless its exponent is the least.
+// A float's leading 1 isn't stored, and is only missing if its exponent's bits are all zero.
 fn exactly(length: F64) -> Radius {
   if length == 0.0 { return Radius.zero() }
-  (exponent, stored) = (Int((length.bits() >> 52) & 0x7ff), Int(length.bits() % (1 << 52)))
-  digits = if exponent == 0 { stored } else { stored + (1 << 52) }
+  exponent = Int((length.bits() >> (float_digits - 1)) & 0x7ff)
+  stored = Int(length.bits() % (1 << (float_digits - 1)))
+  digits = if exponent == 0 { stored } else { stored + (1 << (float_digits - 1)) }
   whole = root_of(Integer.from_i128(i128(digits) * digits), Integer.from_int(1))
-  whole.times_power_of_two(max(exponent, 1) - 1075)
+  whole.times_power_of_two(least_exponent + max(exponent - 1, 0))
 }
 
 fn Radius.times_power_of_two(self, exponent: Int) -> Radius {
   require -(1 << 54) <= exponent <= 1 << 54
 
-  (up, down) = (max(2 * exponent, 0), max(-2 * exponent, 0))
-  root_of(@numerator.shl(up), @denominator.shl(down))
+  shift = Shift(exponent)
+  root_of(@numerator.shl(shift.top), @denominator.shl(shift.bottom))
+}
+
+// How far to shift a fraction's top and its bottom, to multiply its root by 2^exponent. Both only
+// move left, so no digit is lost.
+type Shift { top: Size, bottom: Size }
+
+fn Shift.new(exponent: Int) -> Shift {
+  require -(1 << 54) <= exponent <= 1 << 54
+
+  Shift { top: max(2 * exponent, 0), bottom: max(-2 * exponent, 0) }
 }
 
 fn divided(number: Integer, factor: Integer) -> Integer {
