@@ -73,7 +73,7 @@ pub spec fn RadiusRange.has(self, radius: Radius) -> Bool {
 
 pub type AlphaShapes { filtration: Filtration, roles: EdgeRoles }
   claim @roles.account_for(@filtration.edges) and @roles.come_from(@filtration.edges)
-  claim @roles.count_islands(@filtration.mesh, @filtration.edges)
+  claim @roles.agree_with_island_counts(@filtration.mesh, @filtration.edges)
   claim every stage: Stage {
     @roles.loops.count_by(stage) >= @filtration.triangles.count_by(stage)
   }

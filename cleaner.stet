@@ -16,7 +16,8 @@ pub InvalidLeastArea is Shown {
   fn text(self) -> Text { "a least area can't be negative" }
 }
 
-// Some alpha shapes, seen through three thresholds. It borrows them, so it's cheap to try several.
+// Some alpha shapes, seen through three thresholds. It borrows them, so several can share one set.
+// But on a million points, each takes about as long to make as the shapes did.
 pub type Cleaner {
   shapes: read AlphaShapes,
   least_size: LeastSize,

@@ -12,7 +12,7 @@ pub data EdgeRoles { bridges: Timeline, loops: Timeline }
 pub fn EdgeRoles.new(mesh: Mesh, edges: Timeline) -> EdgeRoles {
   proved require are_edges_of(edges.arrivals, mesh), mesh.points.size <= 1 << 32
   claim result.account_for(edges) and result.come_from(edges)
-  claim result.count_islands(mesh, edges)
+  claim result.agree_with_island_counts(mesh, edges)
 
   var islands = UnionFind.new(), bridges = Timeline.new(), loops = Timeline.new()
   for at, edge in edges.arrivals {
@@ -36,7 +36,7 @@ pub fn EdgeRoles.new(mesh: Mesh, edges: Timeline) -> EdgeRoles {
 }
 
 // Each bridge leaves one island fewer.
-pub spec fn EdgeRoles.count_islands(self, mesh: Mesh, edges: Timeline) -> Bool {
+pub spec fn EdgeRoles.agree_with_island_counts(self, mesh: Mesh, edges: Timeline) -> Bool {
   are_edges_of(edges.arrivals, mesh) and every stage: Stage {
     mesh.points.size - @bridges.total_by(stage) == island_count(mesh, edges.arrived_by(stage))
   }
