@@ -60,6 +60,7 @@ fn Sketch.new(
   stage: Stage,
 ) -> Sketch {
   proved require holes.are_of(filtration), roles.come_from(filtration.edges)
+  claim result.is_ready()
 
   (mesh, edges) = (filtration.mesh, filtration.edges.arrived_by(stage))
   ringless = without_rings(mesh, edges, least_size)
@@ -70,6 +71,8 @@ fn Sketch.new(
 
 // Gives each real island its outline and its real holes.
 fn Sketch.draw(take self, least_area: LeastArea) -> CleanedShape {
+  proved require @is_ready()
+
   spec sketch = old self
   claim sketch.is_drawn_as(result, least_area)
 
@@ -96,4 +99,15 @@ fn Sketch.draw(take self, least_area: LeastArea) -> CleanedShape {
   }
 
   cleaned
+}
+
+// Each vertex, half-edge and island that it names exists, and no hole has been drawn.
+spec fn Sketch.is_ready(self) -> Bool {
+  @holes.are_of(@mesh)
+    and @ringless.island_of.size == @mesh.points.size
+    and (every place in @ringless.island_of { (place else -1) < @ringless.shape.islands.size })
+    and (every island in @ringless.shape.islands { island.holes.is_empty() })
+    and every shore in @shores {
+      @mesh.has(shore.first) and shore.vertices.size > 0 and @mesh.has_vertices(shore.vertices)
+    }
 }

@@ -8,6 +8,9 @@ const safe_share = 0.99
 // The unit is chosen from that low guess, so the answer may have one digit too many.
 const max_units = 1 << (float_digits + 1)
 
+// The exponent of the answer's last binary digit.
+type Unit = Int where least_exponent <= it <= 1 << 54
+
 // One radius minus another, rounded toward zero to the very next float.
 pub fn difference(a: Radius, b: Radius) -> F64 {
   squares = Squares(a, b)
@@ -32,22 +35,22 @@ fn Squares.new(a: Radius, b: Radius) -> Squares {
 }
 
 // About how far apart two radii are. It's `near` times 2^scale, which may be too small for a float.
-type Guess { near: F64, scale: Int }
+type Guess { near: F64, scale: Scale }
 
 // Subtracting close floats leaves mostly their rounding. So this is (a² - b²) / (a + b), where the
 // subtraction is exact. The scale is the larger radius's.
-fn guess_difference(a: Radius, b: Radius, squares: Squares, scale: Int) -> Guess {
+fn guess_difference(a: Radius, b: Radius, squares: Squares, scale: Scale) -> Guess {
   gap = scaled_down(squares.first.sub(squares.second), squares.bottom, scale)
   Guess { near: gap.abs() / (a.near(scale) + b.near(scale)), scale }
 }
 
 // The answer is a whole number of 2^unit, even if the guess has just passed a power of two.
-fn Guess.unit(self) -> Int {
+fn Guess.unit(self) -> Unit {
   (_, exponent) = (safe_share * @near).frexp()
   max(exponent + @scale - float_digits, least_exponent)
 }
 
-fn Guess.in_units(self, unit: Int) -> Size {
+fn Guess.in_units(self, unit: Unit) -> Size {
   @near.ldexp(@scale - unit).to_int_clamped(0, max_units)
 }
 
@@ -56,7 +59,7 @@ fn Guess.in_units(self, unit: Int) -> Size {
 type Difference { sum: Integer, four_products: Integer, bottom: Integer }
 
 // As a multiple of 2^unit.
-fn Squares.difference_in(self, unit: Int) -> Difference {
+fn Squares.difference_in(self, unit: Unit) -> Difference {
   shift = Shift(-unit)
   Difference {
     sum: @first.add(@second).shl(shift.top),

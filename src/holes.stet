@@ -47,6 +47,8 @@ pub type OpenHoles {
   spaces: Spaces,
   nesting: Nesting,
 }
+  claim @all.are_of(@filtration) and @spaces.regions.are_of(@filtration)
+  claim @nesting.basin_by_space.size == @spaces.regions.count()
 
 // `island_of` has the number of each vertex's real island, or none if it's noise.
 pub fn Holes.open_at(

@@ -11,6 +11,7 @@
 
 import graph { UnionFind }
 import ./islands { EdgeRoles }
+import ./joins { are_edges_of }
 import ./mesh { Mesh, half_of, twin }
 import ./spaces { Space, Spaces }
 import ./timeline { Arrival, Stage }
@@ -22,6 +23,7 @@ pub type Nesting {
   pub readonly basin_by_space: List<Basin>,
   pub readonly last_island_by_basin: List<Size>,
 }
+  claim every basin in @basin_by_space { basin < @last_island_by_basin.size }
 
 // `island_of` has the number of each vertex's real island, or none if it's noise.
 pub fn Nesting.new(
@@ -31,6 +33,11 @@ pub fn Nesting.new(
   spaces: Spaces,
   island_of: [Size?],
 ) -> Nesting {
+  proved require are_edges_of(roles.loops.arrivals, mesh),
+    are_edges_of(roles.bridges.arrivals, mesh)
+  proved require spaces.are_of(mesh), island_of.size == mesh.points.size
+  claim result.basin_by_space.size == spaces.regions.count()
+
   basins = without_noise(spaces, roles.loops.arrived_by(stage), mesh, island_of)
   lasts = last_islands(basins, spaces, roles.bridges.still_to_come(stage), mesh, island_of)
   Nesting { basin_by_space: basins, last_island_by_basin: lasts }
@@ -45,6 +52,8 @@ pub fn Nesting.has_island_inside(self, hole: Space, owner: Size) -> Bool {
 
 // Each space's basin. Only a loop has different spaces on its two sides.
 fn without_noise(spaces: Spaces, loops: [Arrival], mesh: Mesh, island_of: [Size?]) -> List<Basin> {
+  proved require are_edges_of(loops, mesh), spaces.are_of(mesh), island_of.size == mesh.points.size
+
   var merged = UnionFind.new()
   for edge in loops {
     half = half_of(edge.id)
@@ -66,6 +75,12 @@ fn last_islands(
   mesh: Mesh,
   island_of: [Size?],
 ) -> List<Size> {
+  proved require are_edges_of(bridges, mesh),
+    spaces.are_of(mesh),
+    island_of.size == mesh.points.size
+  proved require basins.size == spaces.regions.count(),
+    every basin in basins { basin < basins.size }
+
   var by_basin = List.filled(basins.size, Size(0))
   for bridge in bridges {
     (a, b) = mesh.vertices(bridge.id)

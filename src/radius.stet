@@ -121,21 +121,17 @@ fn compare_roots(whole: Integer, x: Integer, y: Integer) -> Int {
 }
 
 // A square may be beyond a float's range. Dividing the radius by 2^scale brings it near 1.
-fn Radius.scale(self) -> Int {
+type Scale = Int where -(1 << 53) <= it <= 1 << 53
+
+fn Radius.scale(self) -> Scale {
   (@numerator.magnitude.bit_length() - @denominator.magnitude.bit_length()) / 2
 }
 
 // About the radius / 2^scale.
-fn Radius.near(self, scale: Int) -> F64 {
-  require -(1 << 54) <= scale <= 1 << 54
-
-  scaled_down(@numerator, @denominator, scale).sqrt()
-}
+fn Radius.near(self, scale: Scale) -> F64 { scaled_down(@numerator, @denominator, scale).sqrt() }
 
 // The nearest float to top / bottom / 4^scale.
-fn scaled_down(top: Integer, bottom: Integer, scale: Int) -> F64 {
-  require -(1 << 54) <= scale <= 1 << 54
-
+fn scaled_down(top: Integer, bottom: Integer, scale: Scale) -> F64 {
   shift = Shift(-scale)
   top.shl(shift.top).divide_to_float(bottom.shl(shift.bottom))
     else panic("a square that's scaled to near 1 fits in a float")

@@ -11,6 +11,7 @@ pub const outside: Region = 0
 
 // `triangles` has the regions from 1 on, and `by_half` has the region on each half-edge's left.
 pub type Regions { triangles: List<Arrival>, pub readonly by_half: List<Region> }
+  claim @triangles.size < 1 << 32 and every region in @by_half { region <= @triangles.size }
 
 pub fn Regions.new(filtration: Filtration) -> Regions {
   claim result.are_of(filtration)
@@ -43,7 +44,7 @@ pub fn Regions.left_of(self, half: HalfEdge) -> Region {
 
 // The regions on an edge's two sides.
 pub fn Regions.beside(self, edge: Arrival) -> (Region, Region) {
-  proved require edge.id < 1 << 55, @has(twin(half_of(edge.id)))
+  proved require @has_edge(edge)
 
   (@left_of(half_of(edge.id)), @left_of(twin(half_of(edge.id))))
 }
@@ -109,9 +110,10 @@ fn key_of(step: HalfEdge, mesh: Mesh) -> Int {
 
 pub spec fn Regions.has(self, half: HalfEdge) -> Bool { half < @by_half.size }
 
+pub spec fn Regions.has_edge(self, edge: Arrival) -> Bool { 2 * edge.id + 1 < @by_half.size }
+
 pub spec fn Regions.are_of(self, filtration: Filtration) -> Bool {
   @by_half.size == 2 * filtration.mesh.edge_count()
-    and (every region in @by_half { region <= @triangles.size })
     and @triangles.size == filtration.triangles.arrivals.size
     and every triangle in @triangles { filtration.triangles.arrivals.has(triangle) }
 }
