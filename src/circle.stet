@@ -124,8 +124,6 @@ proof fn distance_is_in_range(a: Point, b: Point) {
 
   (x, y) = (max(a.x - b.x, b.x - a.x), max(a.y - b.y, b.y - a.y))
   prove dot_at(a, b, b) == x * x + y * y
-  product_grows(x, x, 1 << 64, 1 << 64)
-  product_grows(y, y, 1 << 64, 1 << 64)
 }
 
 proof fn area_is_in_range(a: Point, b: Point, c: Point) {
